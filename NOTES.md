@@ -1,0 +1,16 @@
+# Notes
+
+## Open questions about the spec
+1. **Is a shared dependent an overlap?** Two changes overlap if they define the same value on the same day. If they define different values that feed a third, or one defines a value that the other only recomputed, the later one is rebased and everything is recomputed. It stops for review only if the two together break a rule, such as the order of bands.
+2. **Can authors overlap with themselves?** The spec speaks of two authors. An overlap stops for review whoever wrote it, since an old draft could otherwise undo its own author's newer correction.
+3. **What ascends in a set of bands?** The thresholds do, strictly. Rates may fall as well as rise. The spec gives no ranges, but a threshold below 0 or a band's rate outside 0% to 100% is refused, so that `20` typed for `20%` can't tax someone more than they earn.
+4. **Which days are covered?** Every day from a value's first to its last. An amendment may extend that at either end, but not leave a gap. The spec has no repeal, so a covered day stays covered.
+5. **Which registry?** The spec names no protocol, so this project defines a small one.
+
+## Rules that must always hold
+1. Each value has exactly one definition on every covered day.
+2. Tax bands are always in ascending order.
+3. An amendment changes only the days that it names, and no calculated value is left out of date.
+4. Nobody overwrites a change that they haven't seen: an overlap stops for review.
+5. An amendment is published whole or not at all, and never twice.
+6. What was published earlier can always be read back unchanged.
