@@ -1,0 +1,39 @@
+// Days, and unbroken periods of them.
+import time
+
+// A count of days from 1970-01-01. The range is that of a `time.Date`.
+pub type Day = distinct Int where -719_528 <= it <= 2_932_896
+
+pub const start_of_time: Day = -719_528
+
+// 9999-12-31, which is the last day of a period that has no end.
+pub const end_of_time: Day = 2_932_896
+
+pub Day is Shown, FromText {
+  misfit = "must be a date, such as 2027-04-06"
+
+  fn text(self) -> Text { time.Date.from_day_number(Int(self)).text() }
+  fn read(text: Str) -> Day? { Day((try time.Date.parse(text)).day_number()) }
+}
+
+// It includes both its first day and its last.
+pub data Period { first: Day, last: Day } where first <= last
+
+pub Period is Shown {
+  fn text(self) -> Text {
+    if @last == end_of_time { "from {@first}" } else { "from {@first} to {@last}" }
+  }
+}
+
+pub fn Period.has(self, day: Day) -> Bool { @first <= day <= @last }
+
+// Returns the days that are in both periods, or none if there aren't any.
+pub fn Period.shared_with(self, other: Period) -> Period? {
+  claim every day: Day {
+    (@has(day) and other.has(day)) == (result is some(both) and both.has(day))
+  }
+
+  first = max(@first, other.first)
+  last = min(@last, other.last)
+  if first <= last { Period { first, last } } else { none }
+}

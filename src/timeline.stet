@@ -1,0 +1,114 @@
+// What one value is on each day, and how a change is spliced into that.
+import ./calendar { Day, Period }
+
+pub data Span<T> { period: Period, item: T }
+
+pub type Timeline<T> { pub readonly spans: List<Span<T>> = [] }
+  // The spans are in order, and no day is in two of them.
+  claim every later in 0..@spans.size {
+    every earlier in 0..later { @spans[earlier].period.last < @spans[later].period.first }
+  }
+
+pub spec fn Timeline.covers(self, day: Day) -> Bool {
+  any span in @spans { span.period.has(day) }
+}
+
+// Returns how many spans end before `day`, which is also the index of the next one.
+fn Timeline.count_before(self, day: Day) -> Int {
+  claim 0 <= result <= @spans.size
+  claim every at, span in @spans { (at < result) == (span.period.last < day) }
+
+  @spans.partition_point(span => span.period.last < day)
+}
+
+// Returns how many spans begin on or before `day`.
+fn Timeline.count_begun(self, day: Day) -> Int {
+  claim 0 <= result <= @spans.size
+  claim every at, span in @spans { (at < result) == (span.period.first <= day) }
+
+  @spans.partition_point(span => span.period.first <= day)
+}
+
+// Returns what's in force on `day`, or none if that day isn't covered.
+pub fn Timeline.on(self, day: Day) -> read T? {
+  claim (result is not none) == @covers(day)
+  claim every span in @spans {
+    if span.period.has(day) { result is some(item) and identical(item, span.item) }
+  }
+
+  span = try @spans.get(@count_before(day))
+  if span.period.has(day) { span.item } else { none }
+}
+
+// Returns the spans that share a day with `period`, uncut.
+pub fn Timeline.during(self, period: Period) -> [Span<T>] {
+  @spans[@count_before(period.first)..@count_begun(period.last)]
+}
+
+// Makes `item` the only thing in force during `period`. A span that reaches outside the period is
+// cut, and keeps its other days.
+pub fn Timeline.splice<T: Copy + Owned>(edit self, period: Period, take item: T) {
+  claim every day: Day {
+    if period.has(day) {
+      @on(day) is some(now) and identical(now, old item)
+    } else {
+      identical(@on(day), (old self).on(day))
+    }
+  }
+
+  if period.first > calendar.start_of_time { @cut_after(period.first - 1) }
+  @cut_after(period.last)
+  start = @count_before(period.first)
+  @spans.remove_range(start, @count_begun(period.last))
+  @spans.insert(start, Span { period, item })
+}
+
+// If one span has both `day` and the day after it, this makes it two spans.
+fn Timeline.cut_after<T: Copy + Owned>(edit self, day: Day) {
+  claim every other: Day { identical(@on(other), (old self).on(other)) }
+  claim every span in @spans { not (span.period.first <= day < span.period.last) }
+  claim every span in @spans {
+    any whole in old @spans {
+      whole.period.first <= span.period.first and span.period.last <= whole.period.last
+    }
+  }
+
+  at = @count_before(day)
+  Span { period, item } = @spans.get(at) else return
+  if period.first <= day < period.last {
+    @spans.insert(at + 1, Span { period: Period { first: day + 1, last: period.last }, item })
+    @spans[at].period = Period { first: period.first, last: day }
+  }
+}
+
+// Each span begins on the day after the one before it ends.
+pub spec fn Timeline.is_unbroken(self) -> Bool {
+  every at in 1..@spans.size { @spans[at - 1].period.last + 1 == @spans[at].period.first }
+}
+
+// Returns the first days that aren't covered, though there are covered days before and after them.
+pub fn Timeline.first_gap(self) -> Period? {
+  claim (result is none) == @is_unbroken()
+
+  for at in 1..@spans.size {
+    before = @spans[at - 1].period.last
+    after = @spans[at].period.first
+    if before + 1 < after { return Period { first: before + 1, last: after - 1 } }
+  }
+
+  none
+}
+
+// From an unbroken timeline's first day to its last, each day is in exactly one span.
+pub proof fn has_one_span_a_day<T>(timeline: Timeline<T>, day: Day) {
+  require timeline.is_unbroken(), timeline.spans.size > 0
+  require timeline.spans[0].period.first
+    <= day
+    <= timeline.spans[timeline.spans.size - 1].period.last
+  claim any only in 0..timeline.spans.size {
+    every at, span in timeline.spans { span.period.has(day) == (at == only) }
+  }
+
+  spec only = timeline.count_before(day)
+  prove timeline.spans[only].period.has(day)
+}
