@@ -1,0 +1,58 @@
+// Tax bands.
+import ./amounts { Amount }
+
+const whole_rate = 1_000_000  // 100%, in millionths
+
+// `rate` is charged on the income between `threshold` and the next band's threshold.
+pub data Band { threshold: Amount, rate: Amount }
+
+// Income below the first threshold isn't taxed.
+pub type Bands { pub readonly rows: List<Band> }
+  // The bands are in ascending order.
+  claim every at in 1..@rows.size {
+    @rows[at - 1].threshold.millionths < @rows[at].threshold.millionths
+  }
+  claim every band in @rows {
+    band.threshold.millionths >= 0 and 0 <= band.rate.millionths <= 1_000_000
+  }
+
+pub type Invalid =
+  | out_of_order(lower: Amount, higher: Amount)
+  | negative_threshold(Amount)
+  | impossible_rate(Amount)
+
+pub Invalid is Shown {
+  fn text(self) -> Text {
+    match self {
+      :out_of_order(lower, higher) => "its bands don't ascend, as {higher} comes after {lower}"
+      :negative_threshold(threshold) => "the threshold {threshold} is below 0"
+      :impossible_rate(rate) => "the rate {rate} isn't between 0 and 1, which is 100%"
+    }
+  }
+}
+
+pub fn Bands.new(rows: [Band]) -> Bands {
+  claim if succeeds { result.rows == rows }
+
+  for at, band in rows {
+    if band.threshold.millionths < 0 { fail Invalid.negative_threshold(band.threshold) }
+    if not (0 <= band.rate.millionths <= whole_rate) { fail Invalid.impossible_rate(band.rate) }
+    if at > 0 and band.threshold.millionths <= rows[at - 1].threshold.millionths {
+      fail Invalid.out_of_order(rows[at - 1].threshold, band.threshold)
+    }
+  }
+
+  Bands { rows: copy rows }
+}
+
+pub Bands is Shown {
+  fn text(self) -> Text {
+    @rows.map(band => "{percent(band.rate)} over {band.threshold}").join(", ")
+  }
+}
+
+type Percent = Decimal(4)
+
+fn percent(rate: Amount) -> Text {
+  "{Percent.units(rate.millionths).text().without_trailing_zeros()}%"
+}
