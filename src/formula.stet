@@ -1,0 +1,254 @@
+// A value's definition: a plain number, a calculation from other values, or a set of bands.
+import scan
+import ./amounts { Amount, Fraction }
+import ./bands { Band, Bands }
+
+const name_letters = ascii_set("abcdefghijklmnopqrstuvwxyz0123456789_")
+const number_letters = ascii_set("0123456789.")
+
+pub type Name = Text where is_name(it), "must be lower-case letters, digits and _"
+
+fn is_name(text: Str) -> Bool {
+  text.get(0) is some('a'..='z') and text.bytes.all(letter => name_letters.has(letter))
+}
+
+// What a formula comes to.
+pub type Value = amount(Amount) | bands(Bands)
+
+pub Value is Shown {
+  fn text(self) -> Text {
+    match self {
+      :amount(amount) => "{amount}"
+      :bands(bands) => "{bands}"
+    }
+  }
+}
+
+// `source` is the author's own text, which is what gets published.
+pub type Formula { source: Text, body: Body }
+
+type Body = amount(Expression) | bands(List<(Expression, Expression)>)
+
+// A chain is worked out from left to right, so a long sum is no deeper than a short one.
+type Expression = number(Amount) | value(Name) | chain(Expression, List<(Operation, Expression)>)
+
+type Operation = add | subtract | multiply | divide | least | greatest | round(Round)
+
+pub Formula is Equal
+
+pub Formula is Shown, FromText {
+  misfit = "must be a formula"
+
+  fn text(self) -> Text { @source }
+  fn read(text: Str) -> Formula? {
+    parse(text) catch _ { none }
+  }
+}
+
+// ## Parsing
+
+pub fn parse(text: Str) -> Formula {
+  var input = scan.new(text)
+  body = parse_body(edit input) catch TooDeep(_) { fail input.error("it's nested too deeply") }
+  input.expect_end()
+  Formula { source: text.trim(), body }
+}
+
+pub fn parse_name(edit input: scan.Scanner) -> Name {
+  Name.of(input.eat_word(name_letters)) else fail input.error("expected a name in lower case")
+}
+
+fn parse_body(edit input: scan.Scanner) -> Body {
+  if not input.eat_keyword("bands", name_letters) { return :amount(parse_sum(edit input)) }
+
+  input.expect_token("(")
+  var rows = List<(Expression, Expression)>()
+  loop {
+    threshold = parse_sum(edit input)
+    input.expect_token(":")
+    rows.push((threshold, parse_sum(edit input)))
+    if not input.eat_token(",") { break }
+  }
+
+  input.expect_token(")")
+  :bands(rows)
+}
+
+fn parse_sum(edit input: scan.Scanner) -> Expression {
+  first = parse_product(edit input)
+  var rest = List<(Operation, Expression)>()
+  loop {
+    operation: Operation = if input.eat_token("+") {
+      :add
+    } else if input.eat_token("-") {
+      :subtract
+    } else {
+      break
+    }
+
+    rest.push((operation, parse_product(edit input)))
+  }
+
+  if rest.is_empty() { first } else { :chain(first, rest) }
+}
+
+fn parse_product(edit input: scan.Scanner) -> Expression {
+  first = parse_operand(edit input)
+  var rest = List<(Operation, Expression)>()
+  loop {
+    operation: Operation = if input.eat_token("*") {
+      :multiply
+    } else if input.eat_token("/") {
+      :divide
+    } else {
+      break
+    }
+
+    rest.push((operation, parse_operand(edit input)))
+  }
+
+  if rest.is_empty() { first } else { :chain(first, rest) }
+}
+
+fn parse_operand(edit input: scan.Scanner) -> Expression {
+  max_depth 500  // This only keeps a damaged file from overflowing the stack.
+
+  if input.eat_token("-") {
+    return :chain(:number(Amount { millionths: 0 }), [(:subtract, parse_operand(edit input))])
+  }
+
+  if input.eat_token("(") {
+    inner = parse_sum(edit input)
+    input.expect_token(")")
+    return inner
+  }
+
+  match input.skip_to_token() {
+    some('0'..='9') => :number(parse_number(edit input))
+    some('a'..='z') => parse_value_or_call(edit input)
+    else => fail input.error("expected a number or a name in lower case")
+  }
+}
+
+fn parse_number(edit input: scan.Scanner) -> Amount {
+  digits = input.eat_word(number_letters)
+  exponent = if input.eat("%") { "e-2" } else { "" }
+  Amount.read("{digits}{exponent}")
+    else fail input.error("expected a number below 9 trillion, with at most six decimal places")
+}
+
+// Every function takes just two arguments, so `min(12,570, x)` is an error and not 12.
+table function_named(name: Str) -> Operation? {
+  "min"        => :least
+  "max"        => :greatest
+  "round"      => :round(:half_up)
+  "round_up"   => :round(:ceiling)
+  "round_down" => :round(:floor)
+  else         => none
+}
+
+fn parse_value_or_call(edit input: scan.Scanner) -> Expression {
+  name = parse_name(edit input)
+  if not input.eat_token("(") { return :value(name) }
+
+  operation = function_named(name) else fail input.error("{name} isn't a function of numbers")
+  left = parse_sum(edit input)
+  input.expect_token(",")
+  right = parse_sum(edit input)
+  input.expect_token(")")
+  :chain(left, [(operation, right)])
+}
+
+// ## Calculating
+
+pub type Problem =
+  | undefined(Name)
+  | not_a_number(Name)
+  | division_by_zero
+  | too_large
+  | bad_bands(bands.Invalid)
+
+pub Problem is Shown {
+  fn text(self) -> Text {
+    match self {
+      :undefined(name) => "it uses {name}, which isn't defined on that day"
+      :not_a_number(name) => "it uses {name} as a number, but that's a set of bands"
+      :division_by_zero => "it divides by 0, or rounds to a multiple of 0"
+      :too_large => "it's too large to publish"
+      :bad_bands(reason) => "{reason}"
+    }
+  }
+}
+
+// Returns the values that this is calculated from.
+pub fn Formula.inputs(self) -> Set<Name> {
+  var names = Set<Name>()
+  match @body {
+    :amount(expression) => expression.add_inputs(edit names)
+    :bands(rows) => for (threshold, rate) in rows {
+      threshold.add_inputs(edit names)
+      rate.add_inputs(edit names)
+    }
+  }
+
+  names
+}
+
+fn Expression.add_inputs(self, edit names: Set<Name>) {
+  match self {
+    :number(_) => {}
+    :value(name) => names.add(name)
+    :chain(first, rest) => {
+      first.add_inputs(edit names)
+      for (_, operand) in rest { operand.add_inputs(edit names) }
+    }
+  }
+}
+
+pub fn Formula.calculate(self, inputs: Map<Name, Value>) -> Value {
+  match @body {
+    :amount(expression) => :amount(expression.amount(inputs))
+    :bands(rows) => {
+      calculated = rows.map(((threshold, rate)) => Band {
+        threshold: threshold.amount(inputs),
+        rate: rate.amount(inputs),
+      })
+
+      :bands(Bands(calculated) catch reason { fail Problem.bad_bands(reason) })
+    }
+  }
+}
+
+fn Expression.amount(self, inputs: Map<Name, Value>) -> Amount {
+  @exact(inputs).to_amount() else fail Problem.too_large
+}
+
+fn Expression.exact(self, inputs: Map<Name, Value>) -> Fraction {
+  match self {
+    :number(amount) => Fraction(amount)
+    :value(name) => match inputs.get(name) else fail Problem.undefined(name) {
+      :amount(amount) => Fraction(amount)
+      :bands(_) => fail Problem.not_a_number(name)
+    }
+    :chain(first, rest) => {
+      var total = first.exact(inputs)
+      for (operation, operand) in rest {
+        total = operation.apply(total, operand.exact(inputs)) else fail Problem.division_by_zero
+      }
+
+      total
+    }
+  }
+}
+
+fn Operation.apply(self, left: Fraction, right: Fraction) -> Fraction? {
+  match self {
+    :add => left.plus(right)
+    :subtract => left.minus(right)
+    :multiply => left.times(right)
+    :divide => left.divided_by(right)
+    :least => if right.is_below(left) { right } else { left }
+    :greatest => if left.is_below(right) { right } else { left }
+    :round(rounding) => left.rounded(right, rounding)
+  }
+}
