@@ -37,3 +37,18 @@ pub fn Period.shared_with(self, other: Period) -> Period? {
   last = min(@last, other.last)
   if first <= last { Period { first, last } } else { none }
 }
+
+// Cuts the days from the earliest of `periods` to the latest wherever one of them begins or ends,
+// and returns the parts in order.
+pub fn cut_at_edges(periods: [Period]) -> List<Period> {
+  var edges = Set<Int>()
+  for period in periods { edges.extend([Int(period.first), Int(period.last) + 1]) }
+
+  in_order = edges.keys().sorted()
+  var parts = List<Period>()
+  for at in 1..in_order.size {
+    parts.push(Period { first: Day(in_order[at - 1]), last: Day(in_order[at] - 1) })
+  }
+
+  parts
+}

@@ -1,4 +1,5 @@
 // Short ways to write the values that several modules' tests need.
+import ./amendment { Amendment }
 import ./amounts { Amount }
 import ./calendar { Day, Period }
 
@@ -9,3 +10,19 @@ pub fn period(first: Str, last: Str = "9999-12-31") -> Period {
 }
 
 pub fn amount(text: Str) -> Amount { Amount.read(text) else panic("that isn't an amount") }
+
+pub fn amendment_text(author: Str, base: Int, changes: Str) -> Text {
+  "author: {author}\nreason: Budget\nbase: {base}\n{changes}\n"
+}
+
+pub fn draft(author: Str, base: Int, changes: Str) -> Amendment {
+  amendment.parse(amendment_text(author, base, changes))
+}
+
+pub const first_budget = """
+  allowance from 2026-01-01 = 10000
+  band_width from 2026-01-01 = 30000
+  higher_threshold from 2026-01-01 = allowance + band_width
+  basic_rate from 2026-01-01 = 20%
+  income_tax from 2026-01-01 = bands(allowance: basic_rate, higher_threshold: 40%)
+  """

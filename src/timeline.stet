@@ -9,6 +9,8 @@ pub type Timeline<T> { pub readonly spans: List<Span<T>> = [] }
     every earlier in 0..later { @spans[earlier].period.last < @spans[later].period.first }
   }
 
+pub fn Timeline.empty<T>() -> Timeline<T> { Timeline {} }
+
 pub spec fn Timeline.covers(self, day: Day) -> Bool {
   any span in @spans { span.period.has(day) }
 }
