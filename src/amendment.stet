@@ -1,4 +1,5 @@
 // An author's amendment, and the file that it's written in.
+import json { Json }
 import scan
 import ./calendar { Day, Period }
 import ./formula { Formula, Name }
@@ -7,12 +8,16 @@ import ./timeline { Timeline }
 // Defines one value for a period, in place of whatever defined it on those days.
 pub data Change { name: Name, period: Period, formula: Formula }
 
+pub Change is Json
+
 pub Change is Shown {
   fn text(self) -> Text { "{@name} {@period} = {@formula}" }
 }
 
 // `base` is the latest revision that the author had seen, or 0 if there wasn't one.
 pub data Amendment { author: Text, reason: Text, base: Size, changes: List<Change> }
+
+pub Amendment is Json
 
 pub type Mistake = on_line(Int, Text) | missing(Text)
 

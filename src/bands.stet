@@ -1,4 +1,5 @@
 // Tax bands.
+import json { Json }
 import ./amounts { Amount }
 
 const whole_rate = 1_000_000  // 100%, in millionths
@@ -15,6 +16,8 @@ pub type Bands { pub readonly rows: List<Band> }
   claim every band in @rows {
     band.threshold.millionths >= 0 and 0 <= band.rate.millionths <= 1_000_000
   }
+
+pub Bands is Json
 
 pub type Invalid =
   | out_of_order(lower: Amount, higher: Amount)

@@ -1,4 +1,5 @@
 // Days, and unbroken periods of them.
+import json { Json }
 import time
 
 // A count of days from 1970-01-01. The range is that of a `time.Date`.
@@ -18,6 +19,8 @@ pub Day is Shown, FromText {
 
 // It includes both its first day and its last.
 pub data Period { first: Day, last: Day } where first <= last
+
+pub Period is Json
 
 pub Period is Shown {
   fn text(self) -> Text {

@@ -1,4 +1,5 @@
 // A value's definition: a plain number, a calculation from other values, or a set of bands.
+import json { Json }
 import scan
 import ./amounts { Amount, Fraction }
 import ./bands { Band, Bands }
@@ -14,6 +15,8 @@ fn is_name(text: Str) -> Bool {
 
 // What a formula comes to.
 pub type Value = amount(Amount) | bands(Bands)
+
+pub Value is Json
 
 pub Value is Shown {
   fn text(self) -> Text {

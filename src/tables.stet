@@ -1,4 +1,5 @@
 // The whole tax table as it stands at one revision.
+import json { Json }
 import ./calendar { Day, Period }
 import ./formula { Formula, Name, Value }
 import ./timeline { Timeline }
@@ -8,6 +9,8 @@ pub data Entry { formula: Formula, value: Value }
 
 // One value's entry for a period. An amendment is published as a list of these.
 pub data Piece { name: Name, period: Period, entry: Entry }
+
+pub Piece is Json
 
 pub type Table { pub readonly timelines: Map<Name, Timeline<Entry>> = Map() }
   // No value has a gap between its first day and its last.

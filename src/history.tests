@@ -1,0 +1,59 @@
+import ./fixtures { day, draft, first_budget }
+import ./recalculate
+
+fn History.amend(edit self, changes: Str) {
+  amendment = draft("Ann", @revisions.size, changes)
+  @add(@next(amendment, recalculate.pieces_for(@table_at(@revisions.size), amendment.changes)))
+}
+
+fn two_revisions() -> History {
+  var history = History.empty()
+  history.amend(first_budget)
+  history.amend("allowance from 2026-01-01 = 11000")
+  history
+}
+
+test "a backdated revision leaves the earlier table as it was" {
+  history = two_revisions()
+  expect history.table_at(0).timelines.is_empty()
+  for (number, expected) in [(1, "40000"), (2, "41000")] {
+    threshold = history.table_at(number)
+      .on("higher_threshold", day("2026-05-01"))
+      .map(entry => "{entry.value}")
+    expect threshold == expected
+  }
+}
+
+test "a revision that's altered, skipped or from another history is refused" {
+  [first, second] = two_revisions().revisions else panic("there are two")
+  var copied = History.empty()
+  expect copied.add(second) fails Damage.missing(1)
+  expect copied.add(Revision { ..second, number: 1 }) fails Damage.altered(1)
+  expect copied.add(Revision { ..first, pieces: copy first.pieces[1..] }) fails Damage.altered(1)
+  expect copied.add(Revision { ..first, amendment: second.amendment }) fails Damage.altered(1)
+  expect copied.revisions.is_empty()
+}
+
+// Registries hold revisions like this one for good, so don't update it to suit a change of format.
+const published = [
+  `{"number":1,"fingerprint":"ee15b2cf8c82b7e01ebefef0ce8cc5a767dcc9794608a32487fec52f662e9fba",`,
+  `"amendment":{"author":"Zoë","reason":"Budget","base":0,"changes":[`,
+  `{"name":"rate","period":{"first":"2026-01-01","last":"9999-12-31"},"formula":"20%"},`,
+  `{"name":"tax","period":{"first":"2026-01-01","last":"2026-12-31"},"formula":"bands(100: rate)"}`,
+  `]},"pieces":[{"name":"rate","period":{"first":"2026-01-01","last":"9999-12-31"},`,
+  `"entry":{"formula":"20%","value":{"amount":"0.2"}}},`,
+  `{"name":"tax","period":{"first":"2026-01-01","last":"2026-12-31"},`,
+  `"entry":{"formula":"bands(100: rate)",`,
+  `"value":{"bands":{"rows":[{"threshold":"100","rate":"0.2"}]}}}}]}`,
+].join("")
+
+test "a revision in the first format is read, and written back the same" {
+  var history = History.empty()
+  history.add(json.decode<Revision>(published))
+  expect json.encode(history.revisions[0]) == published
+}
+
+test "bands that don't ascend can't even be read" {
+  descending = published.replace(`"rows":[`, `"rows":[{"threshold":"200","rate":"0.1"},`)
+  expect json.decode<Revision>(descending) fails json.Error { .. }
+}
