@@ -1,0 +1,103 @@
+// Decides what becomes of an amendment, given all that has been published since it was written.
+import ./amendment { Amendment, Change }
+import ./calendar { Day, Period }
+import ./history { History, Revision }
+import ./recalculate
+import ./tables { Piece, Table }
+
+pub type Plan = publish(Revision) | already_published(Revision) | changes_nothing
+
+// The amendment is wrong, whatever its author's colleagues have done.
+pub data Refusal { reason: Text }
+
+// The amendment can't be combined with what has been published since its base.
+pub type Review = overlaps(List<Overlap>) | breaks_a_rule(reason: Text)
+
+// Our change and one in a later revision both define a value during `period`.
+pub data Overlap { ours: Change, theirs: Change, revision: Int, author: Text, period: Period }
+
+// Whether the two changes define the same value on some day.
+spec fn collide(ours: Change, theirs: Change) -> Bool {
+  ours.name == theirs.name and any day: Day { ours.period.has(day) and theirs.period.has(day) }
+}
+
+spec fn overlap(a: Amendment, b: Amendment) -> Bool {
+  any ours in a.changes {
+    any theirs in b.changes { collide(ours, theirs) }
+  }
+}
+
+pub fn plan(published: History, amendment: Amendment) -> Plan {
+  claim if succeeds and result is :publish(next) {
+    next.amendment == amendment and next.number == published.revisions.size + 1
+  }
+
+  // Nothing is published twice, or over a change that its author hasn't seen.
+  claim if succeeds and result is :publish(_) {
+    every earlier in published.revisions {
+      earlier.amendment != amendment
+        and (earlier.number <= amendment.base or not overlap(amendment, earlier.amendment))
+    }
+  }
+
+  // A change to other dates or values is never taken for an overlap.
+  claim if fails Review(:overlaps(_)) {
+    any earlier in published.revisions {
+      earlier.number > amendment.base and overlap(amendment, earlier.amendment)
+    }
+  }
+
+  latest = published.revisions.size
+  if amendment.base > latest {
+    fail Refusal { reason: "its base is {amendment.base}, but the latest revision is {latest}" }
+  }
+
+  // This comes first, or an amendment that's run again would overlap with itself.
+  if published.revisions.first_where(revision => revision.amendment == amendment) is some(own) {
+    return :already_published(own)
+  }
+
+  overlaps = find_overlaps(amendment, published.revisions[amendment.base..])
+  if not overlaps.is_empty() { fail Review.overlaps(overlaps) }
+
+  pieces = checked_pieces(published.table_at(latest), amendment) catch Refusal(refusal) {
+    // If it's wrong on its own base too, then it's refused for that, and no colleague is involved.
+    _ = checked_pieces(published.table_at(amendment.base), amendment)
+    fail Review.breaks_a_rule(refusal.reason)
+  }
+
+  if pieces.is_empty() { :changes_nothing } else { :publish(published.next(amendment, pieces)) }
+}
+
+fn find_overlaps(amendment: Amendment, unseen: [Revision]) -> List<Overlap> {
+  claim result.is_empty() == every revision in unseen { not overlap(amendment, revision.amendment) }
+
+  var overlaps = List<Overlap>()
+  for revision in unseen {
+    for ours in amendment.changes {
+      for theirs in revision.amendment.changes {
+        period = shared_days(ours, theirs) else continue
+        author = revision.amendment.author
+        overlaps.push(Overlap { ours, theirs, revision: revision.number, author, period })
+      }
+    }
+  }
+
+  overlaps
+}
+
+fn shared_days(ours: Change, theirs: Change) -> Period? {
+  claim (result is not none) == collide(ours, theirs)
+
+  if ours.name == theirs.name { ours.period.shared_with(theirs.period) } else { none }
+}
+
+// Returns the amendment's pieces, once they're known to splice into the table without a gap.
+fn checked_pieces(take current: Table, amendment: Amendment) -> List<Piece> {
+  pieces = recalculate.pieces_for(current, amendment.changes) catch problem {
+    fail Refusal { reason: "{problem}" }
+  }
+
+  _ = current.with_pieces(pieces) catch gap { fail Refusal { reason: "{gap}" } }
+  pieces
+}
