@@ -48,6 +48,8 @@ pub Formula is Shown, FromText {
   }
 }
 
+pub fn Formula.is_plain_number(self) -> Bool { @body is :amount(:number(_)) }
+
 // ## Parsing
 
 pub fn parse(text: Str) -> Formula {

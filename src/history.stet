@@ -22,12 +22,13 @@ pub type History { pub readonly revisions: List<Revision> = [] }
 pub fn History.empty() -> History { History {} }
 
 // The registry has something that this program wouldn't have published.
-pub type Damage = missing(Int) | altered(Int) | gap(Int, tables.Gap)
+pub type Damage = missing(Int) | unreadable(Int, reason: Text) | altered(Int) | gap(Int, tables.Gap)
 
 pub Damage is Shown {
   fn text(self) -> Text {
     match self {
       :missing(number) => "revision {number} is missing or out of order"
+      :unreadable(number, reason) => "revision {number} can't be read: {reason}"
       :altered(number) => "revision {number} doesn't match its fingerprint"
       :gap(number, gap) => "after revision {number}, {gap}"
     }

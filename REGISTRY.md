@@ -1,0 +1,26 @@
+# The registry's protocol
+The registry keeps a list of revisions, numbered from 1, and never changes or removes one. It needs to know nothing about tax. Every call has the header `Authorization: Bearer TOKEN`, and bodies are JSON.
+
+## Reading
+`GET /revisions?after=N` responds with `{"revisions": [...]}`, which holds the revisions after number N, in order. It may stop early, as long as it has one. An empty list means that N is the latest.
+
+```json
+{
+  "number": 2,
+  "fingerprint": "64 hex digits",
+  "amendment": {
+    "author": "Ann", "reason": "Budget", "base": 1,
+    "changes": [
+      {"name": "rate", "period": {"first": "2027-04-06", "last": "9999-12-31"}, "formula": "21%"}
+    ]
+  },
+  "pieces": [
+    {"name": "rate", "period": {"first": "2027-04-06", "last": "9999-12-31"},
+     "entry": {"formula": "21%", "value": {"amount": "0.21"}}}
+  ]
+}
+```
+- A period includes both of its days. One with no end runs to 9999-12-31.
+- The value of a set of bands is `{"bands": {"rows": [{"threshold": "12000", "rate": "0.21"}]}}`.
+- The table at revision N is the pieces of revisions 1 to N, each laid over those before it.
+- The fingerprint is the SHA-256 of three lines, with no final line break: the previous revision's fingerprint (or nothing), the amendment, and the pieces. The last two are JSON with no spaces, and with their fields in the order above.

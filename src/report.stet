@@ -1,0 +1,42 @@
+// What the commands print. Each function returns lines.
+import unicode
+import ./calendar { Day }
+import ./history { History }
+import ./tables { Entry, Table }
+
+fn describe(entry: Entry) -> Text {
+  if entry.formula.is_plain_number() {
+    "{entry.formula}"
+  } else {
+    "{entry.value} = {entry.formula}"
+  }
+}
+
+// Lists every span of every value, or only those in force on `day`.
+pub fn whole_table(current: Table, day: Day?) -> List<Text> {
+  var rows = List<List<Text>>()
+  for name in current.timelines.keys().sorted() {
+    for span in current.timelines[name].spans {
+      if day is some(wanted) and not span.period.has(wanted) { continue }
+      rows.push([name, "{span.period}", describe(span.item)])
+    }
+  }
+
+  if rows.is_empty() { return ["No values are defined."] }
+  unicode.format_table(rows, []).lines().map(line => Text(line))
+}
+
+pub fn revisions(published: History) -> List<Text> {
+  if published.revisions.is_empty() { return ["Nothing has been published."] }
+
+  var lines = List<Text>()
+  for revision in published.revisions {
+    lines.push(
+      "Revision {revision.number}, by {revision.amendment.author}: {revision.amendment.reason}"
+    )
+    lines.push("  fingerprint {revision.fingerprint}")
+    for change in revision.amendment.changes { lines.push("  {change}") }
+  }
+
+  lines
+}
