@@ -5,16 +5,22 @@ import client
 import error
 import io
 import printf
-import system
+import ./amendment { Amendment }
 import ./calendar { Day }
-import ./history { History }
+import ./history { History, Revision }
+import ./rebase { Plan }
 import ./registry { Registry }
 import ./report
 
 // Publishes dated changes to tax rates and thresholds, on the registry at $REGISTRY_URL.
 type Command is cli.Cli =
-  | show(Show)  // print the table
-  | history     // list the revisions
+  | preview(Proposal)  // show what an amendment would change
+  | show(Show)         // print the table
+  | history            // list the revisions
+
+data Proposal { amendment: cli.File }
+
+Proposal is cli.Cli { amendment as "AMENDMENT" }
 
 data Show {
   revision: Size?,  // as it stood at this revision, and not the latest
@@ -23,13 +29,16 @@ data Show {
 
 Show is cli.Cli { on as "--on DATE" }
 
-table Trouble | exit_code: u8 {
-  refused     | 1
-  bad_input   | 2
-  unavailable | 4
+table Trouble  | exit_code: u8 {
+  refused      | 1
+  bad_input    | 2
+  needs_review | 3
+  unavailable  | 4
 }
 
-data Failure { trouble: Trouble, message: Text }
+data Failure { trouble: Trouble, lines: List<Text> }
+
+fn Failure.new(trouble: Trouble, message: Str) -> Failure { Failure { trouble, lines: [message] } }
 
 fn main() -> u8 {
   command = cli.read<Command>("taxtable") catch e { return cli.report(e) }
@@ -37,33 +46,33 @@ fn main() -> u8 {
     lines = run(command) catch e {
       failure = match e {
         Failure(failure) => failure
-        error.Error(cause) => Failure {
-          trouble: :unavailable,
-          message: "the registry failed: {cause.operator_message()}",
-        }
-        history.Damage(damage) => Failure {
-          trouble: :unavailable,
-          message: "the registry is damaged: {damage}",
-        }
+        rebase.Refusal(refusal) => Failure(:refused, "the amendment is refused: {refusal.reason}")
+        rebase.Review(reason) => Failure { trouble: :needs_review, lines: report.review(reason) }
+        error.Error(cause) =>
+          Failure(:unavailable, "the registry failed: {cause.operator_message()}")
+        history.Damage(damage) => Failure(:unavailable, "the registry is damaged: {damage}")
       }
 
-      return io.report(
-        failure.trouble.exit_code,
-        "taxtable: {system.unquoted_line(failure.message)}",
-      )
+      io.print_error("taxtable: {printable(failure.lines)}")
+      return failure.trouble.exit_code
     }
 
-    // Other people wrote some of this text.
-    for line in lines { Console.print(printf.replace_control_chars(line)) }
+    Console.print(printable(lines))
   }
 
   0
 }
 
+// Other people wrote some of the text, so it mustn't control the terminal or fake a line.
+fn printable(lines: [Text]) -> Text {
+  lines.map(line => printf.replace_control_chars(line)).join("\n")
+}
+
 // Returns the lines to print.
 fn run(command: Command) -> List<Text> {
-  remote = registry.from_settings() catch e { fail Failure { trouble: :bad_input, message: "{e}" } }
+  remote = registry.from_settings() catch e { fail Failure(:bad_input, "{e}") }
   match command {
+    :preview(proposal) => preview(remote, proposal)
     :show(options) => show(remote, options)
     :history => report.revisions(read_history(remote))
   }
@@ -79,11 +88,36 @@ fn show(remote: Registry, options: Show) -> List<Text> {
   published = read_history(remote, options.revision)
   number = published.revisions.size
   if options.revision is some(wanted) and wanted != number {
-    fail Failure {
-      trouble: :refused,
-      message: "there's no revision {wanted}, as the latest is {number}",
-    }
+    fail Failure(:refused, "there's no revision {wanted}, as the latest is {number}")
   }
 
   ["Revision {number}"] + report.whole_table(published.table_at(number), options.on)
+}
+
+fn read_amendment(file: cli.File) -> Amendment {
+  text = io.read_text(file.path()) catch e { fail Failure(:bad_input, e.unquoted()) }
+  amendment.parse(text) catch e { fail Failure(:bad_input, "{file.text()}: {e}") }
+}
+
+fn preview(remote: Registry, proposal: Proposal) -> List<Text> {
+  proposed = read_amendment(proposal.amendment)
+  published = read_history(remote)
+  describe(published, rebase.plan(published, proposed), "Would be published")
+}
+
+// Shows what the plan changes. `verb` says what has become of it, if it has a new revision.
+fn describe(published: History, plan: Plan, verb: Str) -> List<Text> {
+  match plan {
+    :publish(revision) => describe_revision(published, revision, verb)
+    :already_published(revision) => describe_revision(published, revision, "Already published")
+    :changes_nothing => ["The table already says this, so there's nothing to publish."]
+  }
+}
+
+fn describe_revision(published: History, revision: Revision, verb: Str) -> List<Text> {
+  parent = revision.number - 1
+  base = revision.amendment.base
+  rebased = if parent == base { "" } else { ", rebased from {base} onto {parent}" }
+  report.changes(published.table_at(parent), revision.pieces)
+    + ["", "{verb} as revision {revision.number}{rebased}."]
 }

@@ -1,9 +1,8 @@
 // These tests run the real main against a fake registry, on a simulated machine.
 import json
-import server/scenarios { CommandResult, Peers, peer_address, run_command, set_peer }
+import server/scenarios { CommandResult, Peers, peer_address, run_command, set_peer, write_file }
 import ./fake_registry { FakeRegistry }
-import ./fixtures { draft, first_budget }
-import ./rebase
+import ./fixtures { amendment_text, draft, first_budget }
 
 with scenarios, Peers = FakeRegistry {}
 
@@ -101,5 +100,77 @@ test "the registry's address has to be set" {
   scenarios.run(main, autostart: false, () => {
     result = run_command("show")
     expect result.exit_code == 2 and result.stderr.contains("REGISTRY_URL")
+  })
+}
+
+// ## Previewing
+
+// Writes an amendment to a file that has its author's name.
+fn write(author: Str, base: Int, changes: Str) {
+  write_file(author, amendment_text(author, base, changes))
+}
+
+test "a preview shows each cut span before and after, and publishes nothing" {
+  with_registry(() => {
+    seed(three_revisions[..2])
+    write("Bob", 2, "rate from 2025-12-01 to 2027-01-31 = 21%")
+    expect run_command("preview Bob") == printed("""
+      half from 2026-01-01 to 2026-12-31
+        was 0.1 = rate / 2
+        now 0.105 = rate / 2
+      half from 2027-01-01 to 2027-01-31
+        was 0.11 = rate / 2
+        now 0.105 = rate / 2
+      rate from 2025-12-01 to 2025-12-31
+        was not defined
+        now 21%
+      rate from 2026-01-01 to 2026-12-31
+        was 20%
+        now 21%
+      rate from 2027-01-01 to 2027-01-31
+        was 22%
+        now 21%
+
+      Would be published as revision 3.
+      """)
+    expect Peers.revisions.size == 2
+  })
+}
+
+test "a preview shows an overlap from both sides" {
+  with_registry(() => {
+    seed(three_revisions[..2])
+    write("Bob", 1, "rate from 2026-06-01 to 2027-01-31 = 21%")
+    expect run_command("preview Bob") == failed(3, """
+      stopped for review, and nothing was published
+      rate from 2027-01-01 to 2027-01-31 was also changed by Ann, in revision 2
+        theirs: rate from 2027-01-01 = 22%
+        yours:  rate from 2026-06-01 to 2027-01-31 = 21%
+      Once you've agreed what should stand, edit the amendment and set its base to the latest revision.
+      """)
+  })
+}
+
+test "a faulty amendment is explained" {
+  with_registry(() => {
+    seed([first_budget])
+    expect run_command("preview Bob") == failed(2, "Bob: no such file or folder")
+
+    write("Bob", 1, "allowance = 1")
+    expect run_command("preview Bob") == failed(2, "Bob: line 4: expected `from`")
+
+    write("Bob", 1, "higher_threshold from 2027-01-01 = 9000")
+    expect run_command("preview Bob") == failed(
+      1,
+      "the amendment is refused: on 2027-01-01, income_tax is invalid: "
+        + "its bands don't ascend, as 9000 comes after 10000",
+    )
+
+    write("Bob", 1, "allowance from 2025-01-01 to 2025-12-30 = 9000")
+    expect run_command("preview Bob") == failed(
+      1,
+      "the amendment is refused: "
+        + "allowance would have no definition from 2025-12-31 to 2025-12-31",
+    )
   })
 }

@@ -2,7 +2,8 @@
 import unicode
 import ./calendar { Day }
 import ./history { History }
-import ./tables { Entry, Table }
+import ./rebase { Review }
+import ./tables { Entry, Piece, Table }
 
 fn describe(entry: Entry) -> Text {
   if entry.formula.is_plain_number() {
@@ -39,4 +40,36 @@ pub fn revisions(published: History) -> List<Text> {
   }
 
   lines
+}
+
+// Sets each piece beside what it replaces.
+pub fn changes(before: Table, pieces: [Piece]) -> List<Text> {
+  var lines = List<Text>()
+  for piece in pieces {
+    for period in before.cut(piece.name, piece.period) {
+      was = before.on(piece.name, period.first).map(entry => describe(entry)) else "not defined"
+      lines.append(["{piece.name} {period}", "  was {was}", "  now {describe(piece.entry)}"])
+    }
+  }
+
+  lines
+}
+
+pub fn review(reason: Review) -> List<Text> {
+  var lines: List<Text> = ["stopped for review, and nothing was published"]
+  match reason {
+    :overlaps(overlaps) => for overlap in overlaps {
+      lines.push(
+        "{overlap.ours.name} {overlap.period} was also changed by {overlap.author}, in revision {overlap.revision}"
+      )
+      lines.push("  theirs: {overlap.theirs}")
+      lines.push("  yours:  {overlap.ours}")
+    }
+    :breaks_a_rule(problem) =>
+      lines.push("It fits its base, but not the revisions since: {problem}")
+  }
+
+  lines + [
+    "Once you've agreed what should stand, edit the amendment and set its base to the latest revision.",
+  ]
 }

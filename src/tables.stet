@@ -26,6 +26,13 @@ pub Gap is Shown {
 
 pub fn Table.on(self, name: Name, day: Day) -> read Entry? { (try @timelines.get(name)).on(day) }
 
+// Cuts `period` wherever the value's entry changes, and returns the parts in order.
+pub fn Table.cut(self, name: Name, period: Period) -> List<Period> {
+  line = @timelines.get(name) else return [period]
+  covered = line.during(period).filter_map(span => span.period.shared_with(period))
+  calendar.cut_at_edges(covered + [period])
+}
+
 // Splices the pieces in. It fails if that leaves a gap, though one piece may fill another's.
 pub fn Table.with_pieces(take self, pieces: [Piece]) -> Table {
   for name, own in pieces.group_by(piece => piece.name) {
