@@ -24,3 +24,12 @@ The registry keeps a list of revisions, numbered from 1, and never changes or re
 - The value of a set of bands is `{"bands": {"rows": [{"threshold": "12000", "rate": "0.21"}]}}`.
 - The table at revision N is the pieces of revisions 1 to N, each laid over those before it.
 - The fingerprint is the SHA-256 of three lines, with no final line break: the previous revision's fingerprint (or nothing), the amendment, and the pieces. The last two are JSON with no spaces, and with their fields in the order above.
+
+## Writing
+1. `PUT /stages/FINGERPRINT/PART` stages a list of pieces, which no reader sees. There's a part for each value, numbered from 0. Sending one again replaces it.
+2. `PUT /revisions/N` commits them, with `{"fingerprint": …, "amendment": …, "parts": 3}`. In one atomic step, the registry:
+   - responds with 409 unless the latest revision is N - 1;
+   - responds with 422 unless all of those parts are staged;
+   - adds revision N, whose pieces are the parts joined in order, and responds with 201.
+
+So each number is taken once, and a commit that's repeated or arrives late can do no harm. The registry may discard a stage whenever it likes.

@@ -4,7 +4,13 @@ import server/scenarios { FakeResponse, PeerRequest, Peers }
 
 const page_size = 2
 
-pub shared type FakeRegistry { pub revisions: List<Text> = [] }
+pub shared type FakeRegistry {
+  pub revisions: List<Text> = [],
+  staged: Map<Text, Text> = Map(),
+  racing: Text? = none,
+}
+
+pub fn FakeRegistry.new() -> FakeRegistry { FakeRegistry {} }
 
 pub FakeRegistry is Peers {
   fn respond(edit self, request: PeerRequest) -> FakeResponse {
@@ -18,10 +24,47 @@ pub FakeRegistry is Peers {
         page = @revisions[min(after, @revisions.size)..].first_items(page_size)
         FakeResponse { body: json.object().raw_list("revisions", page).finish() }
       }
+      ["PUT", "stages", fingerprint, part] => {
+        @staged["{fingerprint}/{part}"] = request.body
+        FakeResponse { status: 204 }
+      }
+      ["PUT", "revisions", number] => FakeResponse { status: @commit(number, request) }
       else => panic("the protocol has no such call")
     }
   }
 }
+
+fn FakeRegistry.commit(edit self, number: Str, request: PeerRequest) -> Int {
+  if @racing.take() is some(revision) { @revisions.push(revision) }
+  if number != "{@revisions.size + 1}" { return 409 }
+
+  fingerprint = request.text_at("fingerprint")
+  var pieces = List<Text>()
+  for part in 0..request.int_at("parts") {
+    staged = @staged.get("{fingerprint}/{part}") else panic("every part is staged before a commit")
+    pieces.push(staged[1..staged.size - 1])
+  }
+
+  amendment = json.parse(request.body).at("amendment").json() catch _ { panic("a commit has one") }
+
+  // Nothing is published twice.
+  expect not @revisions.any(revision => revision.contains(amendment))
+  @revisions.push(
+    `{"number":`
+      + number
+      + `,"fingerprint":"`
+      + fingerprint
+      + `","amendment":`
+      + amendment
+      + `,"pieces":[`
+      + pieces.join(",")
+      + "]\}"
+  )
+  201
+}
+
+// Holds back the latest revision, and publishes it just ahead of the next commit.
+pub fn FakeRegistry.race_next_commit(edit self) { @racing = @revisions.pop() }
 
 pub fn FakeRegistry.add(edit self, revision: Str) { @revisions.push(revision) }
 

@@ -8,6 +8,7 @@ import printf
 import ./amendment { Amendment }
 import ./calendar { Day }
 import ./history { History, Revision }
+import ./publisher
 import ./rebase { Plan }
 import ./registry { Registry }
 import ./report
@@ -15,6 +16,7 @@ import ./report
 // Publishes dated changes to tax rates and thresholds, on the registry at $REGISTRY_URL.
 type Command is cli.Cli =
   | preview(Proposal)  // show what an amendment would change
+  | publish(Proposal)  // publish an amendment
   | show(Show)         // print the table
   | history            // list the revisions
 
@@ -34,11 +36,22 @@ table Trouble  | exit_code: u8 {
   bad_input    | 2
   needs_review | 3
   unavailable  | 4
+  in_doubt     | 5
 }
 
 data Failure { trouble: Trouble, lines: List<Text> }
 
 fn Failure.new(trouble: Trouble, message: Str) -> Failure { Failure { trouble, lines: [message] } }
+
+fn in_doubt(cause: error.Error) -> Failure {
+  Failure {
+    trouble: :in_doubt,
+    lines: [
+      "the registry didn't confirm the commit: {cause.operator_message()}",
+      "It may have been published. Run the same command again, which won't publish it twice.",
+    ],
+  }
+}
 
 fn main() -> u8 {
   command = cli.read<Command>("taxtable") catch e { return cli.report(e) }
@@ -50,6 +63,7 @@ fn main() -> u8 {
         rebase.Review(reason) => Failure { trouble: :needs_review, lines: report.review(reason) }
         error.Error(cause) =>
           Failure(:unavailable, "the registry failed: {cause.operator_message()}")
+        publisher.InDoubt(doubt) => in_doubt(doubt.cause)
         history.Damage(damage) => Failure(:unavailable, "the registry is damaged: {damage}")
       }
 
@@ -73,6 +87,7 @@ fn run(command: Command) -> List<Text> {
   remote = registry.from_settings() catch e { fail Failure(:bad_input, "{e}") }
   match command {
     :preview(proposal) => preview(remote, proposal)
+    :publish(proposal) => publish(remote, proposal)
     :show(options) => show(remote, options)
     :history => report.revisions(read_history(remote))
   }
@@ -103,6 +118,13 @@ fn preview(remote: Registry, proposal: Proposal) -> List<Text> {
   proposed = read_amendment(proposal.amendment)
   published = read_history(remote)
   describe(published, rebase.plan(published, proposed), "Would be published")
+}
+
+fn publish(remote: Registry, proposal: Proposal) -> List<Text> {
+  proposed = read_amendment(proposal.amendment)
+  var published = read_history(remote)
+  plan = publisher.publish(remote, edit published, proposed)
+  describe(published, plan, "Published")
 }
 
 // Shows what the plan changes. `verb` says what has become of it, if it has a new revision.

@@ -1,10 +1,14 @@
 // These tests run the real main against a fake registry, on a simulated machine.
 import json
-import server/scenarios { CommandResult, Peers, peer_address, run_command, set_peer, write_file }
+import tasks
+import server/scenarios {
+  Behavior, CommandResult, Peers, peer_address, run_command, set_peer, set_peer_behavior, wait,
+  write_file,
+}
 import ./fake_registry { FakeRegistry }
 import ./fixtures { amendment_text, draft, first_budget }
 
-with scenarios, Peers = FakeRegistry {}
+with scenarios, Peers = FakeRegistry()
 
 fn with_registry(scene: fn()) {
   variables: [Str] = ["REGISTRY_URL={peer_address("registry")}", "REGISTRY_TOKEN=placeholder-token"]
@@ -172,5 +176,127 @@ test "a faulty amendment is explained" {
       "the amendment is refused: "
         + "allowance would have no definition from 2025-12-31 to 2025-12-31",
     )
+  })
+}
+
+// ## Publishing
+
+fn last_line(result: CommandResult) -> Text { result.stdout.lines().last() else "" }
+
+// Returns what the table says of income tax in 2027.
+fn income_tax() -> Text {
+  shown = run_command("show --on 2027-06-01").stdout
+  line =
+    shown.lines().first_where(line => line.starts_with("income_tax")) else panic("it's defined")
+  line[(line.find('%') else 2) - 2..].cut_text(" = ").0
+}
+
+const raise_allowance = "allowance from 2027-01-01 = 11000"
+const widen_band = "band_width from 2027-01-01 = 35000"
+
+test "what's published is what was previewed, and running it again changes nothing" {
+  with_registry(() => {
+    write("Ann", 0, first_budget)
+    expect last_line(run_command("publish Ann")) == "Published as revision 1."
+    first = run_command("show")
+
+    write("Bob", 1, "allowance from 2026-01-01 = 11000")
+    preview = run_command("preview Bob").stdout
+    expect run_command("publish Bob")
+      == CommandResult { stdout: preview.replace("Would be published", "Published") }
+    expect run_command("publish Bob")
+      == CommandResult { stdout: preview.replace("Would be", "Already") }
+    expect income_tax() == "20% over 11000, 40% over 41000"
+    expect run_command("show --revision 1") == first
+
+    write("Cy", 2, raise_allowance)
+    expect run_command("publish Cy")
+      == printed("The table already says this, so there's nothing to publish.")
+    expect Peers.revisions.size == 2
+  })
+}
+
+test "a colleague who commits first, to another value, causes a rebase" {
+  with_registry(() => {
+    seed([first_budget, widen_band])
+    Peers.race_next_commit()
+    write("Bob", 1, raise_allowance)
+    result = run_command("publish Bob")
+    expect last_line(result) == "Published as revision 3, rebased from 1 onto 2."
+    expect result.stdout.contains("  was 45000 = allowance + band_width\n  now 46000 = ")
+    expect income_tax() == "20% over 11000, 40% over 46000"
+  })
+}
+
+test "a colleague who commits first, to the same days, causes a review" {
+  with_registry(() => {
+    seed([first_budget, "allowance from 2027-06-01 = 12000"])
+    Peers.race_next_commit()
+    write("Bob", 1, raise_allowance)
+    expect run_command("publish Bob").exit_code == 3
+    expect income_tax() == "20% over 12000, 40% over 42000"
+  })
+}
+
+test "nothing is published if staging fails, or the commit is refused" {
+  with_registry(() => {
+    seed([first_budget])
+    write("Bob", 1, raise_allowance)
+    path = each("/stages", "/revisions/2")
+    set_peer_behavior("registry", Behavior { path, response: :status(403) })
+    expect run_command("publish Bob").exit_code == 4 and Peers.revisions.size == 1
+  })
+}
+
+test "a commit whose reply is lost is found in the history" {
+  with_registry(() => {
+    seed([first_budget])
+    write("Bob", 1, raise_allowance)
+    set_peer_behavior("registry", Behavior { path: "/revisions/2", delay: 40s })
+    expect last_line(run_command("publish Bob")) == "Published as revision 2."
+  })
+}
+
+test "a commit that lands late is reported as in doubt, and isn't repeated" {
+  with_registry(() => {
+    seed([first_budget])
+    write("Bob", 1, raise_allowance)
+    set_peer_behavior("registry", Behavior { path: "/revisions/2", response: :late(20s) })
+    result = run_command("publish Bob")
+    expect result.exit_code == 5 and result.stderr.contains("It may have been published.")
+
+    wait(1m)
+    expect last_line(run_command("publish Bob")) == "Already published as revision 2."
+  })
+}
+
+test "whatever fails, an amendment is published once, and the exit code is truthful" {
+  with_registry(() => {
+    seed([first_budget])
+    write("Bob", 1, raise_allowance)
+    code = simulate(() => run_command("publish Bob")).exit_code
+    if code == 0 { expect Peers.revisions.size == 2 }
+    if code == 4 { expect Peers.revisions.size == 1 }
+
+    expect run_command("publish Bob").exit_code == 0 and Peers.revisions.size == 2
+    expect income_tax() == "20% over 11000, 40% over 41000"
+  })
+}
+
+test "of three authors at once, the one who overlaps nobody and one of the other two get through" {
+  with_registry(() => {
+    seed([first_budget])
+    write("Ann", 1, widen_band)
+    write("Bob", 1, raise_allowance)
+    write("Cy", 1, "allowance from 2027-06-01 = 12000")
+    authors = ["Ann", "Bob", "Cy"]
+    set_peer("registry", each(:ok, :flaky(20)))
+    _ = simulate(only: [], () => tasks.map(authors, author => run_command("publish {author}")))
+
+    set_peer("registry", :ok)
+    codes = authors.map(author => run_command("publish {author}").exit_code)
+    expect Peers.revisions.size == 3
+    expect (codes == [0, 0, 3] and income_tax() == "20% over 11000, 40% over 46000")
+      or (codes == [0, 3, 0] and income_tax() == "20% over 12000, 40% over 47000")
   })
 }

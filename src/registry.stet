@@ -1,6 +1,8 @@
 // The HTTP registry that keeps the revisions. REGISTRY.md describes its protocol.
 import json { Json }
+import tasks
 import web
+import ./amendment { Amendment }
 import ./history { History, Revision }
 
 pub type Registry { api: web.Client }
@@ -27,4 +29,24 @@ pub fn Registry.catch_up(self, edit known: History, last: Int? = none) {
       })
     }
   }
+}
+
+// Uploads the revision's pieces, which no reader sees yet, and returns how many parts they make.
+pub fn Registry.stage(self, revision: Revision) -> Int {
+  parts = revision.pieces.chunks_by(piece => piece.name).map(part => json.encode(part))
+  _ = tasks.map_index(parts.size, max_tasks: 8, at => {
+    call = web.Request { method: "PUT", body: :json(parts[at]) }
+    @api.request("/stages/{revision.fingerprint}/{at}", call).status
+  })
+
+  parts.size
+}
+
+data Commit is Json { fingerprint: Text, amendment: Amendment, parts: Int }
+
+// Publishes the staged pieces together. The registry refuses if the revision's number is taken.
+pub fn Registry.commit(self, revision: Revision, parts: Int) {
+  body =
+    json.encode(Commit { fingerprint: revision.fingerprint, amendment: revision.amendment, parts })
+  _ = @api.request("/revisions/{revision.number}", web.Request { method: "PUT", body: :json(body) })
 }
