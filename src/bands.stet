@@ -1,4 +1,4 @@
-// Tax bands.
+// Tax bands, and the tax that they charge.
 import json { Json }
 import ./amounts { Amount }
 
@@ -58,4 +58,33 @@ type Percent = Decimal(4)
 
 fn percent(rate: Amount) -> Text {
   "{Percent.units(rate.millionths).text().without_trailing_zeros()}%"
+}
+
+// ## Tax
+
+pub type Money = Decimal(2)
+pub type Income = Money where it >= 0, "an income can't be negative"
+
+const millionths_in_cent = 10_000
+
+// Each band charges its rate on the income inside it, and the total is rounded to the nearest cent,
+// with half a cent going up.
+pub fn Bands.tax_on(self, income: Income) -> Money {
+  // Nobody is paid to earn, or owes more than they earned.
+  claim 0 <= result <= income
+
+  var untaxed = i128(income.units) * millionths_in_cent, total: i128 = 0
+  for band in reverse @rows {
+    invariant untaxed >= 0 and total >= 0
+    invariant total + untaxed * whole_rate <= i128(income.units) * millionths_in_cent * whole_rate
+
+    threshold = i128(band.threshold.millionths)
+    if untaxed > threshold {
+      total += (untaxed - threshold) * band.rate.millionths
+      untaxed = threshold
+    }
+  }
+
+  cent = millionths_in_cent * whole_rate
+  Money.units(Int((total + cent / 2) / cent))
 }

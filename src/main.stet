@@ -7,11 +7,12 @@ import io
 import printf
 import ./amendment { Amendment }
 import ./calendar { Day }
-import ./history { History, Revision }
+import ./history { History }
 import ./publisher
-import ./rebase { Plan }
+import ./rebase
 import ./registry { Registry }
 import ./report
+import ./samples { Taxpayer }
 
 // Publishes dated changes to tax rates and thresholds, on the registry at $REGISTRY_URL.
 type Command is cli.Cli =
@@ -20,7 +21,10 @@ type Command is cli.Cli =
   | show(Show)         // print the table
   | history            // list the revisions
 
-data Proposal { amendment: cli.File }
+data Proposal {
+  amendment: cli.File,
+  samples: cli.File?,  // a CSV file of taxpayers, with the columns name, tax and income
+}
 
 Proposal is cli.Cli { amendment as "AMENDMENT" }
 
@@ -109,37 +113,32 @@ fn show(remote: Registry, options: Show) -> List<Text> {
   ["Revision {number}"] + report.whole_table(published.table_at(number), options.on)
 }
 
+fn read_input(file: cli.File) -> Text {
+  io.read_text(file.path()) catch e { fail Failure(:bad_input, e.unquoted()) }
+}
+
 fn read_amendment(file: cli.File) -> Amendment {
-  text = io.read_text(file.path()) catch e { fail Failure(:bad_input, e.unquoted()) }
+  text = read_input(file)
   amendment.parse(text) catch e { fail Failure(:bad_input, "{file.text()}: {e}") }
+}
+
+fn read_taxpayers(file: cli.File?) -> List<Taxpayer> {
+  named = file else return []
+  text = read_input(named)
+  samples.parse(text) catch e { fail Failure(:bad_input, "{named.text()}: {e}") }
 }
 
 fn preview(remote: Registry, proposal: Proposal) -> List<Text> {
   proposed = read_amendment(proposal.amendment)
+  taxpayers = read_taxpayers(proposal.samples)
   published = read_history(remote)
-  describe(published, rebase.plan(published, proposed), "Would be published")
+  report.plan(published, rebase.plan(published, proposed), taxpayers, "Would be published")
 }
 
 fn publish(remote: Registry, proposal: Proposal) -> List<Text> {
   proposed = read_amendment(proposal.amendment)
+  taxpayers = read_taxpayers(proposal.samples)
   var published = read_history(remote)
   plan = publisher.publish(remote, edit published, proposed)
-  describe(published, plan, "Published")
-}
-
-// Shows what the plan changes. `verb` says what has become of it, if it has a new revision.
-fn describe(published: History, plan: Plan, verb: Str) -> List<Text> {
-  match plan {
-    :publish(revision) => describe_revision(published, revision, verb)
-    :already_published(revision) => describe_revision(published, revision, "Already published")
-    :changes_nothing => ["The table already says this, so there's nothing to publish."]
-  }
-}
-
-fn describe_revision(published: History, revision: Revision, verb: Str) -> List<Text> {
-  parent = revision.number - 1
-  base = revision.amendment.base
-  rebased = if parent == base { "" } else { ", rebased from {base} onto {parent}" }
-  report.changes(published.table_at(parent), revision.pieces)
-    + ["", "{verb} as revision {revision.number}{rebased}."]
+  report.plan(published, plan, taxpayers, "Published")
 }

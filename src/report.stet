@@ -1,8 +1,10 @@
 // What the commands print. Each function returns lines.
 import unicode
+import ./bands { Money }
 import ./calendar { Day }
-import ./history { History }
-import ./rebase { Review }
+import ./history { History, Revision }
+import ./rebase { Plan, Review }
+import ./samples { Comparison, Taxpayer }
 import ./tables { Entry, Piece, Table }
 
 fn describe(entry: Entry) -> Text {
@@ -24,7 +26,11 @@ pub fn whole_table(current: Table, day: Day?) -> List<Text> {
   }
 
   if rows.is_empty() { return ["No values are defined."] }
-  unicode.format_table(rows, []).lines().map(line => Text(line))
+  in_columns(rows, [])
+}
+
+fn in_columns(rows: [List<Text>], alignments: [unicode.Align]) -> List<Text> {
+  unicode.format_table(rows, alignments).lines().map(line => Text(line))
 }
 
 pub fn revisions(published: History) -> List<Text> {
@@ -42,8 +48,31 @@ pub fn revisions(published: History) -> List<Text> {
   lines
 }
 
+// Shows what the plan changes. `verb` says what has become of it, if it has a new revision.
+pub fn plan(published: History, decided: Plan, taxpayers: [Taxpayer], verb: Str) -> List<Text> {
+  match decided {
+    :publish(revision) => effects(published, revision, taxpayers, verb)
+    :already_published(revision) => effects(published, revision, taxpayers, "Already published")
+    :changes_nothing => ["The table already says this, so there's nothing to publish."]
+  }
+}
+
+fn effects(published: History, revision: Revision, taxpayers: [Taxpayer], verb: Str) -> List<Text> {
+  parent = revision.number - 1
+  before = published.table_at(parent)
+  var lines = changes(before, revision.pieces)
+  if not taxpayers.is_empty() {
+    lines.push("")
+    lines.append(sample_results(before, revision.pieces, taxpayers))
+  }
+
+  base = revision.amendment.base
+  rebased = if parent == base { "" } else { ", rebased from {base} onto {parent}" }
+  lines + ["", "{verb} as revision {revision.number}{rebased}."]
+}
+
 // Sets each piece beside what it replaces.
-pub fn changes(before: Table, pieces: [Piece]) -> List<Text> {
+fn changes(before: Table, pieces: [Piece]) -> List<Text> {
   var lines = List<Text>()
   for piece in pieces {
     for period in before.cut(piece.name, piece.period) {
@@ -53,6 +82,34 @@ pub fn changes(before: Table, pieces: [Piece]) -> List<Text> {
   }
 
   lines
+}
+
+fn sample_results(before: Table, pieces: [Piece], taxpayers: [Taxpayer]) -> List<Text> {
+  var rows: List<List<Text>> = [
+    ["Taxpayer", "Tax", "Income", "Period", "Before", "After", "Change"],
+  ]
+  for taxpayer in taxpayers {
+    who: List<Text> = [taxpayer.name, taxpayer.tax, "{taxpayer.income}"]
+    comparisons = taxpayer.compare(before, pieces)
+    for comparison in comparisons { rows.push(who + comparison_cells(comparison)) }
+    if comparisons.is_empty() {
+      rows.push(
+        who + [if taxpayer.has_bands_in(before) { "not affected" } else { "no such set of bands" }]
+      )
+    }
+  }
+
+  in_columns(rows, [:left, :left, :right, :left, :right, :right, :right])
+}
+
+fn comparison_cells(comparison: Comparison) -> List<Text> {
+  Comparison { period, before, after } = comparison
+  change = if before is some(was) and after is some(now) { signed(now - was) } else { "-" }
+  ["{period}", before?.text() else "-", after?.text() else "-", change]
+}
+
+fn signed(change: Money) -> Text {
+  if change > 0 { "+{change}" } else { "{change}" }
 }
 
 pub fn review(reason: Review) -> List<Text> {
