@@ -14,6 +14,11 @@ import ./registry { Registry }
 import ./report
 import ./samples { Taxpayer }
 
+// The registry is reached in just three ways, and only `publisher.publish` writes to it.
+claim never uses network except [Registry.catch_up, Registry.stage, Registry.commit]
+claim never uses Registry.stage except [publisher.publish]
+claim never uses Registry.commit except [publisher.publish]
+
 // Publishes dated changes to tax rates and thresholds, on the registry at $REGISTRY_URL.
 type Command is cli.Cli =
   | preview(Proposal)  // show what an amendment would change
@@ -129,6 +134,8 @@ fn read_taxpayers(file: cli.File?) -> List<Taxpayer> {
 }
 
 fn preview(remote: Registry, proposal: Proposal) -> List<Text> {
+  claim never uses network except [Registry.catch_up]
+
   proposed = read_amendment(proposal.amendment)
   taxpayers = read_taxpayers(proposal.samples)
   published = read_history(remote)

@@ -10,6 +10,15 @@ pub data InDoubt { cause: error.Error }
 
 // Returns the plan that was carried out. `published` is kept up to date as far as that plan needed.
 pub fn publish(remote: Registry, edit published: History, amendment: Amendment) -> Plan {
+  // What's committed is what was last planned for this amendment, and its staging has succeeded.
+  claim before Registry.commit(_, revision, _) {
+    last rebase.plan(_, amendment) returned :publish(planned) and identical(planned, revision)
+  }
+
+  claim before Registry.commit(_, revision, parts) {
+    last Registry.stage(_, revision) returned parts
+  }
+
   // This only repeats when a colleague has published, so it needs no limit.
   loop {
     plan = rebase.plan(published, amendment)

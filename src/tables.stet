@@ -33,14 +33,40 @@ pub fn Table.cut(self, name: Name, period: Period) -> List<Period> {
   calendar.cut_at_edges(covered + [period])
 }
 
+spec fn is_replaced(pieces: [Piece], name: Name, day: Day) -> Bool {
+  any piece in pieces { piece.name == name and piece.period.has(day) }
+}
+
+// Whether each value has the same entry in both tables, on every day that it has no piece for.
+spec fn agree_outside(pieces: [Piece], a: Table, b: Table) -> Bool {
+  every name: Name {
+    every day: Day {
+      is_replaced(pieces, name, day) or identical(a.on(name, day), b.on(name, day))
+    }
+  }
+}
+
 // Splices the pieces in. It fails if that leaves a gap, though one piece may fill another's.
 pub fn Table.with_pieces(take self, pieces: [Piece]) -> Table {
+  claim if succeeds { agree_outside(pieces, result, old self) }
+
   for name, own in pieces.group_by(piece => piece.name) {
+    invariant agree_outside(pieces, self, old self)
+
+    prove every piece in own { piece.name == name and pieces.has(piece) }
     var line = @timelines.swap_remove(name) else Timeline.empty()
-    for piece in own { line.splice(piece.period, piece.entry) }
+    splice_all(edit line, own)
     if line.first_gap() is some(period) { fail Gap { name, period } }
     @timelines[name] = line
   }
 
   self
+}
+
+fn splice_all(edit line: Timeline<Entry>, pieces: [Piece]) {
+  claim every day: Day {
+    pieces.any(piece => piece.period.has(day)) or identical(line.on(day), (old line).on(day))
+  }
+
+  for piece in pieces { line.splice(piece.period, piece.entry) }
 }
