@@ -23,7 +23,7 @@ The registry keeps a list of revisions, numbered from 1, and never changes or re
 - A period includes both of its days. One with no end runs to 9999-12-31.
 - The value of a set of bands is `{"bands": {"rows": [{"threshold": "12000", "rate": "0.21"}]}}`.
 - The table at revision N is the pieces of revisions 1 to N, each laid over those before it.
-- The fingerprint is the SHA-256 of three lines, with no final line break: the previous revision's fingerprint (or nothing), the amendment, and the pieces. The last two are JSON with no spaces, and with their fields in the order above.
+- The fingerprint is the SHA-256 of three lines, with no final line break: the previous revision's fingerprint (or nothing), the amendment, and the pieces. The last two are JSON with no spaces, with their fields in the order above, and with only quotes, backslashes and characters below U+0020 escaped.
 
 ## Writing
 1. `PUT /stages/FINGERPRINT/PART` stages a list of pieces, which no reader sees. There's a part for each value, numbered from 0. Sending one again replaces it.

@@ -186,9 +186,8 @@ fn last_line(result: CommandResult) -> Text { result.stdout.lines().last() else 
 // Returns what the table says of income tax in 2027.
 fn income_tax() -> Text {
   shown = run_command("show --on 2027-06-01").stdout
-  line =
-    shown.lines().first_where(line => line.starts_with("income_tax")) else panic("it's defined")
-  line[(line.find('%') else 2) - 2..].cut_text(" = ").0
+  row = shown.lines().first_where(line => line.starts_with("income_tax")) else panic("it's defined")
+  row.cut_text(" = ").0.split_text("  ").last() else panic("a row has cells")
 }
 
 const raise_allowance = "allowance from 2027-01-01 = 11000"
@@ -355,5 +354,18 @@ test "nothing is published if the samples can't be read" {
     result = run_command("publish Ann --samples people.csv")
     expect result.exit_code == 2 and result.stderr.starts_with("taxtable: people.csv: ")
     expect Peers.revisions.is_empty()
+  })
+}
+
+// ## Other people's text
+
+test "a colleague's name can't control the terminal" {
+  with_registry(() => {
+    write_file("odd", amendment_text("Eve\u{1b}[2J", 0, first_budget))
+    expect run_command("publish odd").exit_code == 0
+    expect run_command("history").stdout.starts_with("Revision 1, by Eve\u{fffd}[2J: Budget\n")
+
+    write("Bob", 0, first_budget)
+    expect run_command("publish Bob").stderr.contains("changed by Eve\u{fffd}[2J, in revision 1\n")
   })
 }

@@ -1,6 +1,8 @@
 #!/usr/bin/env python3
 # Follows the README's example over a real socket, and then has a dozen authors publish at once.
 import concurrent.futures
+import hashlib
+import json
 from harness import DEMO, registry, run, write_amendment
 
 assert run("publish", DEMO / "opening.txt").endswith("Published as revision 1.\n")
@@ -24,3 +26,11 @@ assert len(registry.revisions) == 15
 for month in months:
     assert f"21% over {month}, 40% over {40000 + month} " in run("show", "--on", f"2030-{month:02}-15")
 assert run("show", "--revision", 1) == opening
+
+# Another program can check the fingerprints from REGISTRY.md alone, whatever the text.
+run("publish", write_amendment('Zoë "<&>"\t\\\x1b\x7f\u2028 Lee', 15, ["allowance from 2031-01-01 = 1"]))
+previous = ""
+for revision in registry.revisions:
+    parts = [json.dumps(revision[key], separators=(",", ":"), ensure_ascii=False) for key in ("amendment", "pieces")]
+    previous = hashlib.sha256("\n".join([previous, *parts]).encode()).hexdigest()
+    assert revision["fingerprint"] == previous, revision
