@@ -150,7 +150,18 @@ test "a preview shows an overlap from both sides" {
       rate from 2027-01-01 to 2027-01-31 was also changed by Ann, in revision 2
         theirs: rate from 2027-01-01 = 22%
         yours:  rate from 2026-06-01 to 2027-01-31 = 21%
-      Once you've agreed what should stand, edit the amendment and set its base to the latest revision.
+      Once you've agreed what should stand, edit the amendment and set its base to 2.
+      """)
+  })
+}
+
+test "a preview says when two changes only break a rule together" {
+  with_registry(() => {
+    seed([first_budget, "higher_threshold from 2027-01-01 = 15000"])
+    write("Bob", 1, "allowance from 2026-01-01 = 20000")
+    expect run_command("preview Bob") == failed(3, """
+      stopped for review, and nothing was published
+      It fits its base, but not the revisions since: on 2027-01-01, income_tax is invalid: its bands don't ascend, as 15000 comes after 20000
       """)
   })
 }

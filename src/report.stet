@@ -3,7 +3,7 @@ import unicode
 import ./bands { Money }
 import ./calendar { Day }
 import ./history { History, Revision }
-import ./rebase { Plan, Review }
+import ./rebase { Overlap, Plan, Review }
 import ./samples { Comparison, Taxpayer }
 import ./tables { Entry, Piece, Table }
 
@@ -113,20 +113,23 @@ fn signed(change: Money) -> Text {
 }
 
 pub fn review(reason: Review) -> List<Text> {
-  var lines: List<Text> = ["stopped for review, and nothing was published"]
-  match reason {
-    :overlaps(overlaps) => for overlap in overlaps {
-      lines.push(
-        "{overlap.ours.name} {overlap.period} was also changed by {overlap.author}, in revision {overlap.revision}"
-      )
-      lines.push("  theirs: {overlap.theirs}")
-      lines.push("  yours:  {overlap.ours}")
-    }
-    :breaks_a_rule(problem) =>
-      lines.push("It fits its base, but not the revisions since: {problem}")
+  details = match reason {
+    :overlaps(overlaps) => overlap_details(overlaps)
+    :breaks_a_rule(problem) => ["It fits its base, but not the revisions since: {problem}"]
   }
 
-  lines + [
-    "Once you've agreed what should stand, edit the amendment and set its base to the latest revision.",
-  ]
+  ["stopped for review, and nothing was published"] + details
+}
+
+fn overlap_details(overlaps: [Overlap]) -> List<Text> {
+  var lines = List<Text>(), reviewed = 0
+  for Overlap { ours, theirs, revision, author, period } in overlaps {
+    lines.push("{ours.name} {period} was also changed by {author}, in revision {revision}")
+    lines.append(["  theirs: {theirs}", "  yours:  {ours}"])
+    reviewed = max(reviewed, revision)
+  }
+
+  // A later base than this could pass over an overlap that the author hasn't been shown.
+  lines
+    + ["Once you've agreed what should stand, edit the amendment and set its base to {reviewed}."]
 }
