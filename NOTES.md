@@ -5,7 +5,7 @@
 2. **Can authors overlap with themselves?** The spec speaks of two authors. An overlap stops for review whoever wrote it, since an old draft could otherwise undo its own author's newer correction.
 3. **What ascends in a set of bands?** The thresholds do, strictly. Rates may fall as well as rise. The spec gives no ranges, but a threshold below 0 or a band's rate outside 0% to 100% is refused, so that `20` typed for `20%` can't tax someone more than they earn.
 4. **Which days are covered?** Every day from a value's first to its last. An amendment may extend that at either end, but not leave a gap. The spec has no repeal, so a covered day stays covered.
-5. **Which registry?** The spec names no protocol, so this project defines a small one.
+5. **Which registry?** The spec names no protocol, so REGISTRY.md defines a small one.
 
 ## Rules that must always hold
 1. Each value has exactly one definition on every covered day.
@@ -14,3 +14,13 @@
 4. Nobody overwrites a change that they haven't seen: an overlap stops for review.
 5. An amendment is published whole or not at all, and never twice.
 6. What was published earlier can always be read back unchanged.
+
+## Other rules that a user would notice
+- A formula is calculated exactly, and its result is rounded once to six places, with ties going away from 0. Other formulas use that rounded result. Numbers go up to about 9 trillion, and brackets 500 deep.
+- `round` takes ties away from 0, `round_up` goes toward larger numbers, and `round_down` toward smaller ones.
+- A formula's inputs have to be defined on all of its days. No value may be calculated from itself on any one day.
+- One amendment can't define a value twice on the same day. Its changes are judged together, in any order.
+- Two changes overlap even if they say the same thing.
+- An amendment counts as already published if a revision has the same author, reason, base and changes.
+- The author is whatever the file says. Only the registry's token controls who may publish.
+- A sample's tax is on the whole income, isn't shared out by a period's length, and is rounded to the nearest cent, with half going up. A sample that names no set of bands is marked so, and doesn't stop a publication.
