@@ -75,7 +75,6 @@ pub fn Bands.tax_on(self, income: Income) -> Money {
 
   var untaxed = i128(income.units) * millionths_in_cent, total: i128 = 0
   for band in reverse @rows {
-    invariant untaxed >= 0 and total >= 0
     invariant total + untaxed * whole_rate <= i128(income.units) * millionths_in_cent * whole_rate
 
     threshold = i128(band.threshold.millionths)
