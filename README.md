@@ -56,7 +56,7 @@ The samples are a CSV file with the columns `name`, `tax` (which names a set of 
 - In every table that the program builds or reads, each value has exactly one definition on each day from its first to its last. Gaps are ruled out by a check on every call.
 - Splicing a piece into a timeline sets the piece's days and no others, and a table keeps every day that it's given no piece for.
 - Every set of bands that's calculated or read is in ascending order, by a check each time that one is made. The tax is never below 0 or above the income.
-- A commit is only sent for an amendment that isn't in the history that was read, and that overlaps nothing there after its base. An overlap is only reported if there is one.
+- A commit is only sent for an amendment that isn't in the history that was read, and that overlaps nothing there after its base. It only stops for an overlap if there is one.
 - A commit is only sent after the call that stages that revision has succeeded. `preview` never stages or commits.
 - Adding a revision to the history leaves the earlier ones as they were.
 
