@@ -33,6 +33,15 @@ pub fn Table.cut(self, name: Name, period: Period) -> List<Period> {
   calendar.cut_at_edges(covered + [period])
 }
 
+pub spec fn Piece.defines(self, name: Name, day: Day) -> Bool { @name == name and @period.has(day) }
+
+// A value's entry on a day, once `pieces` are laid in order over the entry `beneath`.
+pub spec fn laid_over(beneath: Entry?, pieces: [Piece], name: Name, day: Day) -> Entry? {
+  top = pieces.last() else return beneath
+  if top.defines(name, day) { return top.entry }
+  laid_over(beneath, pieces[..pieces.size - 1], name, day)
+}
+
 spec fn is_replaced(pieces: [Piece], name: Name, day: Day) -> Bool {
   any piece in pieces { piece.name == name and piece.period.has(day) }
 }
@@ -46,16 +55,57 @@ spec fn agree_outside(pieces: [Piece], a: Table, b: Table) -> Bool {
   }
 }
 
+// Whether `after` is `before` with the pieces laid over it.
+pub spec fn is_spliced(before: Table, pieces: [Piece], after: Table) -> Bool {
+  every name: Name {
+    every day: Day {
+      identical(after.on(name, day), laid_over(before.on(name, day), pieces, name, day))
+    }
+  }
+}
+
 // Splices the pieces in. It fails if that leaves a gap, though one piece may fill another's.
 pub fn Table.with_pieces(take self, pieces: [Piece]) -> Table {
+  claim if succeeds { is_spliced(old self, pieces, result) }
   claim if succeeds { agree_outside(pieces, result, old self) }
 
-  for name, own in pieces.group_by(piece => piece.name) {
+  // A gap that it reports is real: those days have no entry, and the days on either side do.
+  claim if fails Gap(gap) {
+    calendar.start_of_time < gap.period.first
+      and gap.period.last < calendar.end_of_time
+      and every day: Day {
+        if Int(gap.period.first) - 1 <= Int(day) <= Int(gap.period.last) + 1 {
+          (laid_over((old self).on(gap.name, day), pieces, gap.name, day) is none)
+            == gap.period.has(day)
+        }
+      }
+  }
+
+  by_name = pieces.group_by(piece => piece.name)
+  for name, own in by_name {
     invariant agree_outside(pieces, self, old self)
+    invariant every other: Name {
+      every day: Day {
+        identical(
+          @on(other, day),
+          if _rest.has(other) {
+            (old self).on(other, day)
+          } else {
+            laid_over((old self).on(other, day), pieces, other, day)
+          },
+        )
+      }
+    }
 
     prove every piece in own { piece.name == name and pieces.has(piece) }
     var line = @timelines.swap_remove(name) else Timeline.empty()
     splice_all(edit line, own)
+    prove every day: Day {
+      identical(line.on(day), laid_over((old self).on(name, day), pieces, name, day))
+    } by {
+      only_own_pieces_count((old self).on(name, day), pieces, name, day)
+    }
+
     if line.first_gap() is some(period) { fail Gap { name, period } }
     @timelines[name] = line
   }
@@ -63,10 +113,35 @@ pub fn Table.with_pieces(take self, pieces: [Piece]) -> Table {
   self
 }
 
+proof fn only_own_pieces_count(beneath: Entry?, pieces: [Piece], name: Name, day: Day) {
+  claim identical(
+    laid_over(beneath, pieces.filter(piece => piece.name == name), name, day),
+    laid_over(beneath, pieces, name, day),
+  )
+}
+
 fn splice_all(edit line: Timeline<Entry>, pieces: [Piece]) {
   claim every day: Day {
     pieces.any(piece => piece.period.has(day)) or identical(line.on(day), (old line).on(day))
   }
 
-  for piece in pieces { line.splice(piece.period, piece.entry) }
+  claim every name: Name {
+    if pieces.all(piece => piece.name == name) {
+      every day: Day {
+        identical(line.on(day), laid_over((old line).on(day), pieces, name, day))
+      }
+    }
+  }
+
+  for at, piece in pieces {
+    invariant every name: Name {
+      if pieces.all(each_piece => each_piece.name == name) {
+        every day: Day {
+          identical(line.on(day), laid_over((old line).on(day), pieces[..at], name, day))
+        }
+      }
+    }
+
+    line.splice(piece.period, piece.entry)
+  }
 }

@@ -1,0 +1,21 @@
+import ./fixtures { day, period }
+
+fn piece(name: Name, days: Period, number: Str) -> Piece {
+  written = formula.parse(number)
+  Piece { name, period: days, entry: Entry { formula: written, value: written.calculate(Map()) } }
+}
+
+fn rate_on(current: Table, date: Str) -> Text? {
+  current.on("rate", day(date)).map(entry => "{entry.value}")
+}
+
+test "a later piece lies over an earlier one, though another value's comes between them" {
+  current = Table.empty().with_pieces([
+    piece("rate", period("2026-01-01"), "1"),
+    piece("other", period("2026-01-01"), "2"),
+    piece("rate", period("2026-06-01", "2026-06-30"), "3"),
+  ])
+
+  dates = ["2025-12-31", "2026-05-31", "2026-06-01", "2026-06-30", "2026-07-01"]
+  expect dates.map(date => rate_on(current, date) else "-") == ["-", "1", "3", "3", "1"]
+}
