@@ -3,7 +3,9 @@ import codec
 import json { Json }
 import sha256
 import ./amendment { Amendment }
-import ./tables { Piece, Table }
+import ./calendar { Day }
+import ./formula { Name }
+import ./tables { Entry, Piece, Table }
 
 // The pieces are kept with their results, so reading an old table calculates nothing again.
 pub data Revision { number: Int, fingerprint: Text, amendment: Amendment, pieces: List<Piece> }
@@ -13,6 +15,8 @@ pub Revision is Json { is_saved = true }
 pub type History { pub readonly revisions: List<Revision> = [] }
   // Revisions are numbered from 1.
   claim every at, revision in @revisions { revision.number == at + 1 }
+  // Each matches its fingerprint.
+  claim every at, revision in @revisions { is_sealed(revision, @revisions[..at]) }
   // They're only ever added at the end.
   claim every method {
     @revisions.size >= old @revisions.size
@@ -37,18 +41,40 @@ pub Damage is Shown {
 
 // A fingerprint covers the one before it, and so all of history. Old revisions are checked by this
 // too, so the JSON of an amendment and its pieces can never change.
-fn History.next_fingerprint(self, amendment: Amendment, pieces: [Piece]) -> Text {
-  previous = @revisions.last()?.fingerprint else ""
+fn fingerprint_after(previous: Str, amendment: Amendment, pieces: [Piece]) -> Text {
   codec.hex(sha256.sha256("{previous}\n{json.encode(amendment)}\n{json.encode(pieces)}"))
+}
+
+fn History.next_fingerprint(self, amendment: Amendment, pieces: [Piece]) -> Text {
+  fingerprint_after(@revisions.last()?.fingerprint else "", amendment, pieces)
+}
+
+// Whether the revision's fingerprint covers its own contents and the last fingerprint in `earlier`.
+pub spec fn is_sealed(revision: Revision, earlier: [Revision]) -> Bool {
+  previous: Str = if earlier.is_empty() { "" } else { earlier[earlier.size - 1].fingerprint }
+  revision.fingerprint == fingerprint_after(previous, revision.amendment, revision.pieces)
+}
+
+pub spec fn History.is_next(self, revision: Revision) -> Bool {
+  revision.number == @revisions.size + 1 and is_sealed(revision, @revisions)
 }
 
 // Returns the revision that would come next, without adding it.
 pub fn History.next(self, amendment: Amendment, take pieces: List<Piece>) -> Revision {
+  claim @is_next(result)
+  claim identical(result.amendment, amendment) and identical(result.pieces, old pieces)
+
   fingerprint = @next_fingerprint(amendment, pieces)
   Revision { number: @revisions.size + 1, fingerprint, amendment, pieces }
 }
 
 pub fn History.add(edit self, take revision: Revision) {
+  claim succeeds == (old self).is_next(old revision)
+  claim identical(
+    @revisions,
+    if succeeds { old @revisions + [old revision] } else { old @revisions },
+  )
+
   number = @revisions.size + 1
   if revision.number != number { fail Damage.missing(number) }
   if revision.fingerprint != @next_fingerprint(revision.amendment, revision.pieces) {
@@ -58,16 +84,59 @@ pub fn History.add(edit self, take revision: Revision) {
   @revisions.push(revision)
 }
 
+// A value's entry on a day, once each revision's pieces are laid over those before it.
+pub spec fn entry_after(revisions: [Revision], name: Name, day: Day) -> Entry? {
+  latest = revisions.last() else return none
+  tables.laid_over(
+    entry_after(revisions[..revisions.size - 1], name, day),
+    latest.pieces,
+    name,
+    day,
+  )
+}
+
+// Whether the table has just what the revisions published.
+pub spec fn adds_up_to(revisions: [Revision], current: Table) -> Bool {
+  every name: Name {
+    every day: Day {
+      identical(current.on(name, day), entry_after(revisions, name, day))
+    }
+  }
+}
+
 // Returns the table as it stood once revision `number` was published. At 0 it's empty.
 pub fn History.table_at(self, number: Int) -> Table {
   require 0 <= number <= @revisions.size
+  claim if succeeds { adds_up_to(@revisions[..number], result) }
+
+  replay(@revisions[..number])
+}
+
+fn replay(revisions: [Revision]) -> Table {
+  claim if succeeds { adds_up_to(revisions, result) }
 
   var current = Table.empty()
-  for revision in @revisions[..number] {
+  for at, revision in revisions {
+    invariant adds_up_to(revisions[..at], current)
+
     current = current.with_pieces(revision.pieces) catch gap {
       fail Damage.gap(revision.number, gap)
     }
   }
 
   current
+}
+
+// Whether this has all the revisions of `earlier`, unchanged, and perhaps more after them.
+pub spec fn History.extends(self, earlier: History) -> Bool {
+  earlier.revisions.size <= @revisions.size
+    and identical(@revisions[..earlier.revisions.size], earlier.revisions[..])
+}
+
+// A table that could be read once is read the same, whatever has been published since.
+pub proof fn reads_back_unchanged(earlier: History, later: History, number: Int) {
+  require later.extends(earlier), 0 <= number <= earlier.revisions.size
+  claim if earlier.table_at(number) returns was { identical(later.table_at(number), was) }
+
+  prove identical(later.revisions[..number], earlier.revisions[..number])
 }

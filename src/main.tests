@@ -7,6 +7,8 @@ import server/scenarios {
 }
 import ./fake_registry { FakeRegistry }
 import ./fixtures { amendment_text, draft, first_budget }
+import ./recalculate
+import ./tables { Table }
 
 with scenarios, Peers = FakeRegistry()
 
@@ -88,6 +90,25 @@ test "a revision that has been changed is never shown, but those before it are" 
     Peers.tamper(2, "0.25", "lots")
     expect run_command("show").stderr.contains("revision 2 can't be read")
     expect run_command("show --revision 1") == first
+  })
+}
+
+test "a revision that's skipped, or leaves a gap, is damage even if its fingerprint is right" {
+  with_registry(() => {
+    first = draft("Ann", 0, "rate from 2026-01-01 to 2026-12-31 = 20%\nrate from 2028-01-01 = 21%")
+    pieces = recalculate.pieces_for(Table.empty(), first.changes)
+    Peers.add(json.encode(History.empty().next(first, pieces)))
+    write("Bob", 1, "other from 2026-01-01 = 1")
+    command = each("show", "publish Bob")
+    expect run_command(command) == failed(
+      4,
+      "the registry is damaged: "
+        + "after revision 1, rate would have no definition from 2027-01-01 to 2027-12-31",
+    )
+
+    Peers.tamper(1, `"number":1`, `"number":2`)
+    expect run_command(command)
+      == failed(4, "the registry is damaged: revision 1 is missing or out of order")
   })
 }
 

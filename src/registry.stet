@@ -17,6 +17,8 @@ data Page is Json { revisions: List<json.RawJson> }
 
 // Adds the revisions that `known` lacks, as far as number `last` if that's given.
 pub fn Registry.catch_up(self, edit known: History, last: Int? = none) {
+  claim known.extends(old known)
+
   while known.revisions.size != last {
     call = web.Request { max_body: 1 << 30, decompress: true }
     page = @api.request("/revisions?after={known.revisions.size}", call).parse_json<Page>()
