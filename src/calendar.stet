@@ -41,6 +41,12 @@ pub fn Period.shared_with(self, other: Period) -> Period? {
   if first <= last { Period { first, last } } else { none }
 }
 
+// Returns the days of this period that come after `part`, or none if there aren't any.
+pub fn Period.after(self, part: Period) -> Period? {
+  if part.last >= @last { return none }
+  Period { first: max(@first, part.last + 1), last: @last }
+}
+
 // Cuts the days from the earliest of `periods` to the latest wherever one of them begins or ends,
 // and returns the parts in order.
 pub fn cut_at_edges(periods: [Period]) -> List<Period> {

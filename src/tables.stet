@@ -26,11 +26,46 @@ pub Gap is Shown {
 
 pub fn Table.on(self, name: Name, day: Day) -> read Entry? { (try @timelines.get(name)).on(day) }
 
+// Whether the value has one entry all through `period`, or none at all.
+pub spec fn Table.is_steady(self, name: Name, period: Period) -> Bool {
+  every day: Day {
+    if period.has(day) { identical(@on(name, day), @on(name, period.first)) }
+  }
+}
+
+// Returns `period` as far as the first place where the value's entry changes.
+pub fn Table.first_part(self, name: Name, period: Period) -> Period {
+  claim result.first == period.first and result.last <= period.last and @is_steady(name, result)
+
+  line = @timelines.get(name) else return period
+  Period { first: period.first, last: min(period.last, line.steady_until(period.first)) }
+}
+
 // Cuts `period` wherever the value's entry changes, and returns the parts in order.
 pub fn Table.cut(self, name: Name, period: Period) -> List<Period> {
-  line = @timelines.get(name) else return [period]
-  covered = line.during(period).filter_map(span => span.period.shared_with(period))
-  calendar.cut_at_edges(covered + [period])
+  claim every part in result {
+    period.has(part.first) and period.has(part.last) and @is_steady(name, part)
+  }
+
+  claim every day: Day {
+    if period.has(day) { result.any(part => part.has(day)) }
+  }
+
+  var parts = List<Period>(), rest = period
+  loop {
+    invariant period.has(rest.first) and rest.last == period.last
+    invariant every part in parts {
+      period.has(part.first) and period.has(part.last) and @is_steady(name, part)
+    }
+
+    invariant every day: Day {
+      if period.first <= day < rest.first { parts.any(part => part.has(day)) }
+    }
+
+    part = @first_part(name, rest)
+    parts.push(part)
+    rest = rest.after(part) else return parts
+  }
 }
 
 pub spec fn Piece.defines(self, name: Name, day: Day) -> Bool { @name == name and @period.has(day) }

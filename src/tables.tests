@@ -19,3 +19,21 @@ test "a later piece lies over an earlier one, though another value's comes betwe
   dates = ["2025-12-31", "2026-05-31", "2026-06-01", "2026-06-30", "2026-07-01"]
   expect dates.map(date => rate_on(current, date) else "-") == ["-", "1", "3", "3", "1"]
 }
+
+test "a period is cut at the edges of a value's spans, and nowhere else" {
+  current = Table.empty().with_pieces([
+    piece("rate", period("2026-01-01", "2026-12-31"), "1"),
+    piece("rate", period("2027-01-01", "2027-01-01"), "2"),
+    piece("other", period("2026-06-01"), "3"),
+  ])
+
+  expect current.cut("rate", period("0000-01-01")) == [
+    period("0000-01-01", "2025-12-31"),
+    period("2026-01-01", "2026-12-31"),
+    period("2027-01-01", "2027-01-01"),
+    period("2027-01-02"),
+  ]
+
+  spring = period("2026-03-01", "2026-05-31")
+  expect current.cut(each("rate", "other", "unknown"), spring) == [spring]
+}

@@ -42,6 +42,17 @@ pub fn Timeline.on(self, day: Day) -> read T? {
   if span.period.has(day) { span.item } else { none }
 }
 
+// Returns the last day of the span that `day` is in, or of the uncovered days that it's among.
+pub fn Timeline.steady_until(self, day: Day) -> Day {
+  claim result >= day
+  claim every other: Day {
+    if day <= other <= result { identical(@on(other), @on(day)) }
+  }
+
+  span = @spans.get(@count_before(day)) else return calendar.end_of_time
+  if span.period.has(day) { span.period.last } else { span.period.first - 1 }
+}
+
 // Returns the spans that share a day with `period`, uncut.
 pub fn Timeline.during(self, period: Period) -> [Span<T>] {
   @spans[@count_before(period.first)..@count_begun(period.last)]
