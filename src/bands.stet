@@ -36,6 +36,11 @@ pub Invalid is Shown {
 
 pub fn Bands.new(rows: [Band]) -> Bands {
   claim if succeeds { result.rows == rows }
+  claim succeeds == every at, band in rows {
+    band.threshold.millionths >= 0
+      and 0 <= band.rate.millionths <= 1_000_000
+      and (at == 0 or rows[at - 1].threshold.millionths < band.threshold.millionths)
+  }
 
   for at, band in rows {
     if band.threshold.millionths < 0 { fail Invalid.negative_threshold(band.threshold) }
@@ -67,14 +72,40 @@ pub type Income = Money where it >= 0, "an income can't be negative"
 
 const millionths_in_cent = 10_000
 
+// The tax that the bands from `at` upward charge, before rounding. `income` is in millionths, and
+// so the result is in millionths of millionths.
+pub spec fn exact_tax(rows: [Band], at: Int, income: Int) -> Int {
+  decreases rows.size - at
+
+  band = rows.get(at) else return 0
+  top = if rows.get(at + 1) is some(next) { min(income, next.threshold.millionths) } else { income }
+  max(top - band.threshold.millionths, 0) * band.rate.millionths + exact_tax(rows, at + 1, income)
+}
+
+// Whether `tax` is the exact tax to the nearest cent, with half a cent going up.
+pub spec fn Bands.charges(self, income: Income, tax: Money) -> Bool {
+  excess = tax.units * 10_000_000_000 - exact_tax(@rows, 0, income.units * 10_000)
+  -5_000_000_000 < excess <= 5_000_000_000
+}
+
 // Each band charges its rate on the income inside it, and the total is rounded to the nearest cent,
 // with half a cent going up.
 pub fn Bands.tax_on(self, income: Income) -> Money {
+  claim @charges(income, result)
+
   // Nobody is paid to earn, or owes more than they earned.
   claim 0 <= result <= income
 
   var untaxed = i128(income.units) * millionths_in_cent, total: i128 = 0
-  for band in reverse @rows {
+  for at, band in reverse @rows {
+    invariant total == exact_tax(@rows, at, income.units * 10_000)
+    invariant untaxed
+      == if at == @rows.size {
+        income.units * 10_000
+      } else {
+        min(income.units * 10_000, @rows[at].threshold.millionths)
+      }
+
     invariant total + untaxed * whole_rate <= i128(income.units) * millionths_in_cent * whole_rate
 
     threshold = i128(band.threshold.millionths)

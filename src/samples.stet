@@ -1,7 +1,7 @@
 // Sample taxpayers, and what an amendment does to their tax.
 import csv
 import ./bands { Income, Money }
-import ./calendar { Period }
+import ./calendar { Day, Period }
 import ./formula { Name }
 import ./tables { Entry, Piece, Table }
 
@@ -13,8 +13,37 @@ pub fn parse(text: Str) -> List<Taxpayer> { csv.decode<Taxpayer>(text, ',') }
 // The tax on the whole income, by the bands of one period. It's none if there are no such bands.
 pub data Comparison { period: Period, before: Money?, after: Money? }
 
+// Whether `tax` is what the entry's bands charge this taxpayer, or none if it has no bands.
+spec fn Taxpayer.owes(self, entry: Entry?, tax: Money?) -> Bool {
+  if entry is some(found) and found.value is :bands(bands) {
+    tax is some(amount) and bands.charges(@income, amount)
+  } else {
+    tax is none
+  }
+}
+
+// Whether the comparison is right, on each of its days, about what the piece does to this taxpayer.
+spec fn Taxpayer.is_shown(self, before: Table, piece: Piece, comparison: Comparison) -> Bool {
+  @owes(piece.entry, comparison.after) and every day: Day {
+    if comparison.period.has(day) {
+      piece.defines(@tax, day) and @owes(before.on(@tax, day), comparison.before)
+    }
+  }
+}
+
 // Compares the tax in each period in which the pieces change the taxpayer's bands.
 pub fn Taxpayer.compare(self, before: Table, pieces: [Piece]) -> List<Comparison> {
+  claim every comparison in result {
+    any piece in pieces { @is_shown(before, piece, comparison) }
+  }
+
+  // No day on which the bands change is left out.
+  claim every piece in pieces {
+    every day: Day {
+      if piece.defines(@tax, day) { result.any(comparison => comparison.period.has(day)) }
+    }
+  }
+
   var comparisons = List<Comparison>()
   for piece in pieces {
     if piece.name != @tax { continue }
