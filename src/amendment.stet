@@ -8,6 +8,10 @@ import ./timeline { Timeline }
 // Defines one value for a period, in place of whatever defined it on those days.
 pub data Change { name: Name, period: Period, formula: Formula }
 
+pub spec fn Change.defines(self, name: Name, day: Day) -> Bool {
+  @name == name and @period.has(day)
+}
+
 pub Change is Json
 
 pub Change is Shown {

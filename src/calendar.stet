@@ -20,6 +20,8 @@ pub Day is Shown, FromText {
 // It includes both its first day and its last.
 pub data Period { first: Day, last: Day } where first <= last
 
+pub const all_time = Period { first: start_of_time, last: end_of_time }
+
 pub Period is Json
 
 pub Period is Shown {

@@ -1,5 +1,6 @@
 // Decides what becomes of an amendment, given all that has been published since it was written.
 import ./amendment { Amendment, Change }
+import ./audit
 import ./calendar { Day, Period }
 import ./history { History, Revision }
 import ./recalculate
@@ -92,12 +93,21 @@ fn shared_days(ours: Change, theirs: Change) -> Period? {
   if ours.name == theirs.name { ours.period.shared_with(theirs.period) } else { none }
 }
 
-// Returns the amendment's pieces, once they're known to splice into the table without a gap.
-fn checked_pieces(take current: Table, amendment: Amendment) -> List<Piece> {
-  pieces = recalculate.pieces_for(current, amendment.changes) catch problem {
+// Returns the amendment's pieces, once they're known to splice into the table without a gap, and to
+// do just what the amendment says.
+fn checked_pieces(before: Table, amendment: Amendment) -> List<Piece> {
+  claim if succeeds {
+    before.with_pieces(result) returns after and audit.is_amended(before, amendment.changes, after)
+  }
+
+  pieces = recalculate.pieces_for(before, amendment.changes) catch problem {
     fail Refusal { reason: "{problem}" }
   }
 
-  _ = current.with_pieces(pieces) catch gap { fail Refusal { reason: "{gap}" } }
+  after = before.with_pieces(pieces) catch gap { fail Refusal { reason: "{gap}" } }
+  audit.check(before, amendment.changes, after) catch flaw {
+    panic("the amendment was worked out wrongly, so it can't be published: {flaw}")
+  }
+
   pieces
 }

@@ -53,6 +53,24 @@ pub fn Timeline.steady_until(self, day: Day) -> Day {
   if span.period.has(day) { span.period.last } else { span.period.first - 1 }
 }
 
+// Whether every day of `period` is covered.
+pub fn Timeline.covers_all(self, period: Period) -> Bool {
+  claim result == every day: Day { not period.has(day) or @covers(day) }
+
+  var day = period.first
+  while @on(day) is not none {
+    invariant period.has(day) and every done: Day {
+      if period.first <= done < day { @covers(done) }
+    }
+
+    last = @steady_until(day)
+    if last >= period.last { return true }
+    day = last + 1
+  }
+
+  false
+}
+
 // Returns the spans that share a day with `period`, uncut.
 pub fn Timeline.during(self, period: Period) -> [Span<T>] {
   @spans[@count_before(period.first)..@count_begun(period.last)]
