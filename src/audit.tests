@@ -54,3 +54,45 @@ test "a new result can't spill onto a day that the amendment doesn't name" {
     period(date, date),
   )
 }
+
+// Lays `text` over the table as if nothing were calculated from what it defines.
+fn without_dependents(take before: Table, text: Str) -> Table {
+  changes = changes_in(text)
+  pieces = recalculate.pieces_for(before, changes)
+  before.with_pieces(pieces.filter(piece => changes.any(change => change.name == piece.name)))
+}
+
+expect check(budget(), changes_in(raise), without_dependents(budget(), raise)) fails :out_of_date(
+  "higher_threshold",
+  period("2027-01-01", "2027-12-31"),
+)
+
+test "one day's result can't be left as it was" {
+  name: Name = each("higher_threshold", "income_tax")
+  date = each("2027-01-01", "2027-06-15", "2027-12-31")
+  before = budget()
+  entry = before.on(name, day(date)) else panic("it's defined")
+  after = amended(before, raise).with_pieces([Piece { name, period: period(date, date), entry }])
+  expect check(before, changes_in(raise), after) fails :out_of_date(name, period(date, date))
+}
+
+test "a piece can't run on past a change in another input" {
+  before = amended(budget(), "band_width from 2027-07-01 = 35000")
+  uncut = recalculate.pieces_for(budget(), changes_in(raise))
+  expect check(before, changes_in(raise), before.with_pieces(uncut)) fails :out_of_date(
+    "higher_threshold",
+    period("2027-07-01", "2027-12-31"),
+  )
+}
+
+test "a result that can no longer be calculated can't be kept" {
+  before = amended(budget(), "share from 2026-01-01 = 1 / (allowance - 11000)")
+  pieces = recalculate.pieces_for(budget(), changes_in(raise))
+  expect check(before, changes_in(raise), before.with_pieces(pieces)) fails :out_of_date("share", _)
+}
+
+test "a wrong result from another program doesn't stop an amendment, even on its days" {
+  before = without_dependents(budget(), "band_width from 2026-01-01 = 35000")
+  text = each(raise, "basic_rate from 2027-01-01 = 21%")
+  expect check(before, changes_in(text), amended(before, text)) succeeds
+}
