@@ -140,3 +140,13 @@ pub proof fn reads_back_unchanged(earlier: History, later: History, number: Int)
 
   prove identical(later.revisions[..number], earlier.revisions[..number])
 }
+
+// Readers of a revision get the table before it with its pieces spliced in, which is the table that
+// was checked before the commit.
+pub proof fn readers_get_the_pieces(published: History, number: Int) {
+  require 1 <= number <= published.revisions.size
+  claim if published.table_at(number - 1) returns before
+      and published.table_at(number) returns after {
+    tables.is_spliced(before, published.revisions[number - 1].pieces, after)
+  }
+}

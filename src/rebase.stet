@@ -28,9 +28,52 @@ spec fn overlap(a: Amendment, b: Amendment) -> Bool {
   }
 }
 
+// Whether a revision since the amendment's base overlaps it.
+spec fn is_overlapped(published: History, amendment: Amendment) -> Bool {
+  any earlier in published.revisions {
+    earlier.number > amendment.base and overlap(amendment, earlier.amendment)
+  }
+}
+
+// Whether the pieces, laid over the latest table, do just what the amendment says.
+pub spec fn carries_out(pieces: [Piece], amendment: Amendment, published: History) -> Bool {
+  published.table_at(published.revisions.size) returns before
+    and before.with_pieces(pieces) returns after
+    and audit.is_amended(before, amendment.changes, after)
+}
+
+// Whether the amendment can be worked out from that revision's table, with no gap left.
+spec fn fits(amendment: Amendment, published: History, number: Int) -> Bool {
+  published.table_at(number) returns before
+    and recalculate.pieces_for(before, amendment.changes) returns pieces
+    and before.with_pieces(pieces) returns _
+}
+
 pub fn plan(published: History, amendment: Amendment) -> Plan {
   claim if succeeds and result is :publish(next) {
     next.amendment == amendment and next.number == published.revisions.size + 1
+  }
+
+  // The revision is worked out from the latest table, and readers will accept it.
+  claim if succeeds and result is :publish(next) {
+    carries_out(next.pieces, amendment, published) and published.is_next(next)
+  }
+
+  // It only says that the amendment is published if it is, and then it always does.
+  claim if succeeds and result is :already_published(own) {
+    own.amendment == amendment and published.revisions.has(own)
+  }
+
+  claim if amendment.base <= published.revisions.size
+      and published.revisions.any(earlier => earlier.amendment == amendment) {
+    succeeds and result is :already_published(_)
+  }
+
+  // It only says that nothing changes if the latest table already has every change.
+  claim if succeeds and result is :changes_nothing {
+    not is_overlapped(published, amendment)
+      and published.table_at(published.revisions.size) returns current
+      and every change in amendment.changes { audit.is_in_force(change, current) }
   }
 
   // Nothing is published twice, or over a change that its author hasn't seen.
@@ -42,11 +85,20 @@ pub fn plan(published: History, amendment: Amendment) -> Plan {
   }
 
   // A change to other dates or values is never taken for an overlap.
-  claim if fails Review(:overlaps(_)) {
-    any earlier in published.revisions {
-      earlier.number > amendment.base and overlap(amendment, earlier.amendment)
+  claim if fails Review(:overlaps(_)) { is_overlapped(published, amendment) }
+
+  // An overlap always stops for review, and an amendment that fits and has none always goes ahead.
+  claim if amendment.base <= published.revisions.size
+      and published.revisions.all(earlier => earlier.amendment != amendment) {
+    if is_overlapped(published, amendment) {
+      fails Review(:overlaps(_))
+    } else {
+      succeeds == fits(amendment, published, published.revisions.size)
     }
   }
+
+  // A colleague is only blamed for a broken rule if the amendment fits its own base.
+  claim if fails Review(:breaks_a_rule(_)) { fits(amendment, published, amendment.base) }
 
   latest = published.revisions.size
   if amendment.base > latest {
