@@ -8,6 +8,7 @@ pub shared type FakeRegistry {
   pub revisions: List<Text> = [],
   staged: Map<Text, Text> = Map(),
   racing: Text? = none,
+  is_discarding: Bool = false,
 }
 
 pub fn FakeRegistry.new() -> FakeRegistry { FakeRegistry {} }
@@ -37,6 +38,10 @@ pub FakeRegistry is Peers {
 fn FakeRegistry.commit(edit self, number: Str, request: PeerRequest) -> Int {
   if @racing.take() is some(revision) { @revisions.push(revision) }
   if number != "{@revisions.size + 1}" { return 409 }
+  if replace(edit @is_discarding, false) {
+    @staged.clear()
+    return 422
+  }
 
   fingerprint = request.text_at("fingerprint")
   var pieces = List<Text>()
@@ -65,6 +70,9 @@ fn FakeRegistry.commit(edit self, number: Str, request: PeerRequest) -> Int {
 
 // Holds back the latest revision, and publishes it just ahead of the next commit.
 pub fn FakeRegistry.race_next_commit(edit self) { @racing = @revisions.pop() }
+
+// Discards all that's staged, just ahead of the next commit.
+pub fn FakeRegistry.discard_next_stage(edit self) { @is_discarding = true }
 
 pub fn FakeRegistry.add(edit self, revision: Str) { @revisions.push(revision) }
 

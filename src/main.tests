@@ -279,6 +279,28 @@ test "nothing is published if staging fails, or the commit is refused" {
   })
 }
 
+test "a stage that the registry discards publishes nothing, and is sent again by the next run" {
+  with_registry(() => {
+    seed([first_budget])
+    write("Bob", 1, raise_allowance)
+    Peers.discard_next_stage()
+    expect run_command("publish Bob").exit_code == 4 and Peers.revisions.size == 1
+    expect last_line(run_command("publish Bob")) == "Published as revision 2."
+    expect income_tax() == "20% over 11000, 40% over 41000"
+  })
+}
+
+test "more parts than are sent at once are joined into just the planned revision" {
+  with_registry(() => {
+    var changes = "index from 2026-01-01 = 1\n"
+    for at in 0..11 { changes.add("value{at} from 2026-01-01 = index + {at}\n") }
+    write("Ann", 0, changes)
+    expect simulate(only: [], () => run_command("publish Ann")).exit_code == 0
+    expect rebase.plan(History.empty(), draft("Ann", 0, changes))
+      == :publish(json.decode<history.Revision>(Peers.revisions[0]))
+  })
+}
+
 test "a commit whose reply is lost is found in the history" {
   with_registry(() => {
     seed([first_budget])

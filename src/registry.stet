@@ -4,6 +4,7 @@ import tasks
 import web
 import ./amendment { Amendment }
 import ./history { History, Revision }
+import ./tables { Piece }
 
 pub type Registry { api: web.Client }
 
@@ -33,21 +34,65 @@ pub fn Registry.catch_up(self, edit known: History, last: Int? = none) {
   }
 }
 
+// Returns a part for each value.
+fn parts_of(pieces: [Piece]) -> List<[Piece]> {
+  // Joined in order, as the registry will join them, they're the pieces.
+  claim identical(result.flat_map(part => copy part), pieces)
+
+  pieces.chunks_by(piece => piece.name)
+}
+
 // Uploads the revision's pieces, which no reader sees yet, and returns how many parts they make.
 pub fn Registry.stage(self, revision: Revision) -> Int {
-  parts = revision.pieces.chunks_by(piece => piece.name).map(part => json.encode(part))
-  _ = tasks.map_index(parts.size, max_tasks: 8, at => {
-    call = web.Request { method: "PUT", body: :json(parts[at]) }
-    @api.request("/stages/{revision.fingerprint}/{at}", call).status
-  })
+  claim before Registry.stage_part(_, fingerprint, at, part) {
+    fingerprint == revision.fingerprint
+      and 0 <= at < parts_of(revision.pieces).size
+      and identical(part, parts_of(revision.pieces)[at][..])
+  }
 
+  claim if succeeds {
+    result == parts_of(revision.pieces).size
+      and every at in 0..result { Registry.stage_part(_, _, at, _) returned _ }
+  }
+
+  claim never uses network except [Registry.stage_part]
+
+  parts = parts_of(revision.pieces)
+  _ = tasks.map_index(
+    parts.size,
+    max_tasks: 8,
+    at => @stage_part(revision.fingerprint, at, parts[at]),
+  )
   parts.size
+}
+
+fn Registry.stage_part(self, fingerprint: Str, at: Int, part: [Piece]) {
+  claim before web.Client.request(_, _, call) {
+    call.method == "PUT" and call.body is :json(body) and body == json.encode(part)
+  }
+
+  claim if succeeds { web.Client.request returned _ }
+
+  call = web.Request { method: "PUT", body: :json(json.encode(part)) }
+  _ = @api.request("/stages/{fingerprint}/{at}", call)
 }
 
 data Commit is Json { fingerprint: Text, amendment: Amendment, parts: Int }
 
 // Publishes the staged pieces together. The registry refuses if the revision's number is taken.
 pub fn Registry.commit(self, revision: Revision, parts: Int) {
+  claim before web.Client.request(_, _, call) {
+    call.method == "PUT"
+      and call.body is :json(sent)
+      and sent == json.encode(Commit {
+        fingerprint: revision.fingerprint,
+        amendment: revision.amendment,
+        parts,
+      })
+  }
+
+  claim if succeeds { web.Client.request returned _ }
+
   body =
     json.encode(Commit { fingerprint: revision.fingerprint, amendment: revision.amendment, parts })
   _ = @api.request("/revisions/{revision.number}", web.Request { method: "PUT", body: :json(body) })
