@@ -8,6 +8,11 @@ import ./registry { Registry }
 // The commit may have taken effect, or may yet.
 pub data InDoubt { cause: error.Error }
 
+// Another revision has the number that this one was to take.
+spec fn lost_its_number(revision: Revision, published: History) -> Bool {
+  published.revisions.get(revision.number - 1) is some(taken) and taken != revision
+}
+
 // Returns the plan that was carried out. `published` is kept up to date as far as that plan needed.
 pub fn publish(remote: Registry, edit published: History, amendment: Amendment) -> Plan {
   // What's committed is what was last planned for this amendment, and its staging has succeeded.
@@ -17,6 +22,27 @@ pub fn publish(remote: Registry, edit published: History, amendment: Amendment) 
 
   claim before Registry.commit(_, revision, parts) {
     last Registry.stage(_, revision) returned parts
+  }
+
+  // The plans are made from the history that was read, and what has been read since.
+  claim before rebase.plan(known, _) { known.extends(old published) }
+
+  // It reports the last plan, and a revision only if its commit was confirmed or it was read back.
+  claim if succeeds {
+    last rebase.plan(_, amendment) returned planned and identical(planned, result)
+  }
+
+  claim if succeeds and result is :publish(revision) {
+    published.revisions.has(revision)
+      or any Registry.commit(_, sent, _) returned _ { identical(sent, revision) }
+  }
+
+  // Unless it reports a revision or a doubt, none of its commits has taken effect, or ever can.
+  claim if not (succeeds and result is :publish(_)) and not fails InDoubt(_) {
+    not Registry.commit returned _
+      and every Registry.commit(_, sent, _) failed cause {
+        cause.had_no_effect() or lost_its_number(sent, published)
+      }
   }
 
   // This only repeats when a colleague has published, so it needs no limit.
