@@ -1,4 +1,5 @@
 import ./fixtures { day, draft, first_budget, period }
+import ./model { Edit, Model }
 import ./tables
 
 fn amended(take published: Table, changes: Str) -> Table {
@@ -73,94 +74,60 @@ test "a gap is refused, unless another change fills it" {
   expect filled.timelines["allowance"].spans.size == 3
 }
 
-// ## A model, which keeps a rule for each value on each day, and calculates everything afresh
+test "a band follows the value that its rate comes from, and can't take more than everything" {
+  published =
+    amended(budget(), "standard from 2026-01-01 = 40%\nbasic_rate from 2026-01-01 = standard / 2")
+  expect pieces_of(published, "standard from 2027-01-01 = 50%") == [
+    "basic_rate from 2027-01-01: 0.25",
+    "income_tax from 2027-01-01: 25% over 10000, 40% over 40000",
+    "standard from 2027-01-01: 0.5",
+  ]
 
-type Slot = a | b | c | d
-type FewDays = Int where 0 <= it < 6
-type Small = Int where 0 <= it < 4
-type Rule = fixed(Small) | plus(Slot, Small) | sum(Slot, Slot) | bands(Slot, Slot)
-data Edit { slot: Slot, days: (FewDays, FewDays), rule: Rule }
-type Model { rules: Map<(Slot, Int), Rule> = Map() }
+  expect amended(published, "standard from 9999-12-31 = 201%") fails Problem.incalculable(
+    day("9999-12-31"),
+    "income_tax",
+    :bad_bands(:impossible_rate(_)),
+  )
+}
 
-fn Edit.first(self) -> Int { min(@days.0, @days.1) }
-fn Edit.last(self) -> Int { max(@days.0, @days.1) }
+// ## Against the model
 
-fn Rule.source(self) -> Text {
-  match self {
-    :fixed(number) => "{number}"
-    :plus(slot, number) => "{slot.name} + {number}"
-    :sum(left, right) => "{left.name} + {right.name}"
-    :bands(low, high) => "bands({low.name}: 10%, {high.name}: 20%)"
+// The pieces are in order, with no day twice, and each changes all of its days. The report relies
+// on that when it shows a piece as what a value becomes.
+fn expect_tidy(published: Table, pieces: [Piece]) {
+  for at, piece in pieces {
+    for part in published.cut(piece.name, piece.period) {
+      expect published.on(piece.name, part.first) != piece.entry
+    }
+
+    previous = pieces.get(at - 1) else continue
+    expect (previous.name[..], previous.period.last) < (piece.name[..], piece.period.first)
   }
 }
-
-// With four values, a longer chain than that is a circle.
-fn Model.number(self, slot: Slot, at: Int, depth: Int = 0) -> Int? {
-  if depth > 4 { return none }
-
-  match try @rules.get((slot, at)) {
-    :fixed(number) => number
-    :plus(input, number) => (try @number(input, at, depth + 1)) + number
-    :sum(left, right) => (try @number(left, at, depth + 1)) + (try @number(right, at, depth + 1))
-    :bands(_, _) => none
-  }
-}
-
-fn Model.result(self, slot: Slot, at: Int) -> Text? {
-  :bands(low, high) = try @rules.get((slot, at)) else return "{try @number(slot, at)}"
-  (lower, higher) = (try @number(low, at), try @number(high, at))
-  if lower < higher { "10% over {lower}, 20% over {higher}" } else { none }
-}
-
-fn Model.is_valid(self) -> Bool {
-  Slot.all.all(slot => {
-    days = [0, 1, 2, 3, 4, 5].filter(at => @rules.has((slot, at)))
-    days.all(at => @result(slot, at) is not none and at - days[0] < days.size)
-  })
-}
-
-const opening = [
-  Edit { slot: :a, days: (1, 4), rule: :fixed(1) },
-  Edit { slot: :b, days: (1, 4), rule: :plus(:a, 1) },
-  Edit { slot: :c, days: (1, 4), rule: :sum(:a, :b) },
-  Edit { slot: :d, days: (2, 3), rule: :bands(:b, :c) },
-]
 
 // Returns the table after the edits, or none if they're refused.
-fn after_edits(published: Table, edits: [Edit]) -> Table? {
-  lines = edits.map(each_edit => {
-    period = Period { first: Day(each_edit.first()), last: Day(each_edit.last()) }
-    "{each_edit.slot.name} {period} = {each_edit.rule.source()}"
-  })
-
-  amended(published, lines.join("\n")) catch _ { none }
+fn after_edits(take published: Table, edits: [Edit]) -> Table? {
+  changes = draft("Ann", 0, model.written(edits)).changes
+  pieces = pieces_for(published, changes) catch _ { return none }
+  expect_tidy(published, pieces)
+  published.with_pieces(pieces) catch _ { none }
 }
 
 test "amendments are accepted and calculated as the model says" (steps: [(Edit, Edit?)]) {
-  var published = Table.empty(), model = Model {}
-  var amendments: List<List<Edit>> = [copy opening[..]]
+  var published = Table.empty(), expected = Model {}
+  var amendments: List<List<Edit>> = [copy model.opening[..]]
   for (first, second) in steps {
-    amendments.push(
-      if second is some(other) and other.slot != first.slot { [first, other] } else { [first] }
-    )
+    amendments.push(model.without_collisions([first, second else first]))
   }
 
   for edits in amendments {
-    var proposed = copy model
-    for change in edits {
-      for at in change.first()..=change.last() { proposed.rules[(change.slot, at)] = change.rule }
-    }
-
+    proposed = expected.after(edits)
     outcome = after_edits(published, edits)
     expect (outcome is not none) == proposed.is_valid()
     published = outcome else continue
-    model = proposed
-    for slot in Slot.all {
-      for at in -1..=6 {
-        entry = published.on(slot.name, Day(at))
-        expect entry.map(found => "{found.value}") == model.result(slot, at)
-        expect entry.map(found => "{found.formula}") == model.rules.get((slot, at))?.source()
-      }
-    }
+    expected = proposed
+    expected.expect_table(published)
   }
 }
+
+expect Model {}.after(model.opening).is_valid()
