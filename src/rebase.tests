@@ -1,5 +1,8 @@
+import json
+import random
 import ./fixtures { day, draft, first_budget, period }
 import ./formula
+import ./model { Edit, Model, Rule, Slot }
 
 fn publish(edit published: History, amendment: Amendment) {
   :publish(revision) = plan(published, amendment) else panic("there's something to publish")
@@ -103,4 +106,114 @@ fn table_after(first: Amendment, second: Amendment) -> List<Text?>? {
 
   dates = [1, 2, 3, 4].flat_map(month => ["2026-0{month}-01", "2026-0{month}-02"])
   dates.map(date => latest_value(published, "income_tax", date))
+}
+
+// ## A long history, against the model
+
+type Outcome = published | rebased | repeated | no_change | overlapping | broken_together | refused
+data Proposal { base: Size, edits: List<Edit> }
+
+// `tables` has one for each revision, and the empty one before them.
+type Record { accepted: List<Proposal> = [], tables: List<Model> = [Model {}] }
+
+fn Record.outcome_of(self, proposal: Proposal) -> Outcome {
+  if @accepted.any(
+    earlier => earlier.base == proposal.base
+      and model.written(earlier.edits) == model.written(proposal.edits)
+  ) {
+    return :repeated
+  }
+
+  unseen = @accepted[proposal.base..].flat_map(earlier => earlier.edits)
+  if unseen.any(theirs => proposal.edits.any(ours => ours.collides(theirs))) { return :overlapping }
+
+  latest = @tables[@accepted.size]
+  if not latest.after(proposal.edits).is_valid() {
+    fits_its_base = @tables[proposal.base].after(proposal.edits).is_valid()
+    return if fits_its_base { :broken_together } else { :refused }
+  }
+
+  if latest.after(proposal.edits) == latest { return :no_change }
+  if proposal.base == @accepted.size { :published } else { :rebased }
+}
+
+// A revision goes by way of JSON, as it does through a registry.
+fn propose(edit published: History, proposal: Proposal) -> Outcome {
+  amendment = draft("Ann", proposal.base, model.written(proposal.edits))
+  decided = plan(published, amendment) catch e {
+    return match e {
+      Refusal(_) => :refused
+      Review(:overlaps(_)) => :overlapping
+      Review(:breaks_a_rule(_)) => :broken_together
+      history.Damage(damage) => panic("{damage}")
+    }
+  }
+
+  match decided {
+    :already_published(_) => :repeated
+    :changes_nothing => :no_change
+    :publish(revision) => {
+      published.add(json.decode<Revision>(json.encode(revision)))
+      if revision.number == proposal.base + 1 { :published } else { :rebased }
+    }
+  }
+}
+
+fn any_slot(edit rng: random.Rng) -> Slot { Slot.all[rng.below(Slot.all.size)] }
+
+fn any_edit(edit rng: random.Rng) -> Edit {
+  rule: Rule = match rng.below(7) {
+    0 => :sum(any_slot(edit rng), any_slot(edit rng))
+    1 => :third(any_slot(edit rng))
+    2 => :bands(any_slot(edit rng), any_slot(edit rng), any_slot(edit rng))
+    3 | 4 => :plus(any_slot(edit rng), rng.below(4))
+    else => :fixed(rng.below(4))
+  }
+
+  Edit { slot: any_slot(edit rng), stretches: (rng.below(10), rng.below(10)), rule }
+}
+
+// Most edits at random would be refused, so this tries a few times for some that fit their base.
+fn Record.any_proposal(self, edit rng: random.Rng) -> Proposal {
+  earlier = @accepted[rng.below(@accepted.size)]
+  base = max(@accepted.size - rng.below(4), 0)
+  if rng.below(10) == 0 { return earlier }
+  if rng.below(10) == 0 {
+    return Proposal { base, edits: @accepted[@accepted.size - 1].edits }
+  }
+
+  loop {
+    edits = model.without_collisions(List.filled_by(1 + rng.below(3), _ => any_edit(edit rng)))
+    if @tables[base].after(edits).is_valid() or rng.below(30) == 0 {
+      return Proposal { base, edits }
+    }
+  }
+}
+
+// Returns the outcomes that came up.
+fn compare_histories(seed: u64, proposals: Int) -> Set<Outcome> {
+  var rng = random.new(seed), published = History.empty(), record = Record {}, seen = Set<Outcome>()
+  var proposal = Proposal { base: 0, edits: copy model.opening[..] }
+  for _ in 0..proposals {
+    outcome = propose(edit published, proposal)
+    expect outcome == record.outcome_of(proposal)
+    seen.add(outcome)
+    if outcome is :published | :rebased {
+      record.tables.push(record.tables[record.accepted.size].after(proposal.edits))
+      record.accepted.push(proposal)
+    }
+
+    proposal = record.any_proposal(edit rng)
+  }
+
+  for number, expected in record.tables { expected.expect_table(published.table_at(number)) }
+  seen
+}
+
+test "authors on old bases get the model's outcomes, and every table reads back" (seed: u64) {
+  _ = compare_histories(seed, 20)
+}
+
+test "a long history agrees with the model, and reaches every outcome" {
+  expect compare_histories(1, 150) == Set.of(Outcome.all)
 }
