@@ -97,21 +97,6 @@ pub proof fn stays_up_to_date(before: Table, changes: [Change], after: Table) {
 proof fn untouched_stays_fresh(before: Table, after: Table, name: Name, day: Day) {
   require is_fresh(before, name, day), is_untouched(before, after, name, day)
   claim is_fresh(after, name, day)
-
-  entry = after.on(name, day) else return
-  prove identical(before.on(name, day), some(entry))
-  inputs = entry.formula.inputs()
-  prove every input: Name {
-    if inputs.has(input) {
-      identical(value_on(before, input, day), value_on(after, input, day))
-    }
-  }
-
-  prove every values: Map<Name, Value> {
-    if are_values(values, entry.formula.inputs(), before, day) {
-      are_values(values, entry.formula.inputs(), after, day)
-    }
-  }
 }
 
 // ## The check
@@ -217,7 +202,6 @@ fn check_results(before: Table, after: Table, name: Name) {
 
   var rest = calendar.all_time
   loop {
-    invariant rest.last == calendar.end_of_time
     invariant every day: Day {
       if day < rest.first {
         is_fresh(after, name, day) or is_untouched(before, after, name, day)

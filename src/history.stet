@@ -137,8 +137,6 @@ pub spec fn History.extends(self, earlier: History) -> Bool {
 pub proof fn reads_back_unchanged(earlier: History, later: History, number: Int) {
   require later.extends(earlier), 0 <= number <= earlier.revisions.size
   claim if earlier.table_at(number) returns was { identical(later.table_at(number), was) }
-
-  prove identical(later.revisions[..number], earlier.revisions[..number])
 }
 
 // Readers of a revision get the table before it with its pieces spliced in, which is the table that

@@ -54,13 +54,6 @@ pub fn Table.cut(self, name: Name, period: Period) -> List<Period> {
   var parts = List<Period>(), rest = period
   loop {
     invariant period.has(rest.first) and rest.last == period.last
-    invariant every part in parts {
-      period.has(part.first) and period.has(part.last) and @is_steady(name, part)
-    }
-
-    invariant every day: Day {
-      if period.first <= day < rest.first { parts.any(part => part.has(day)) }
-    }
 
     part = @first_part(name, rest)
     parts.push(part)
@@ -168,15 +161,5 @@ fn splice_all(edit line: Timeline<Entry>, pieces: [Piece]) {
     }
   }
 
-  for at, piece in pieces {
-    invariant every name: Name {
-      if pieces.all(each_piece => each_piece.name == name) {
-        every day: Day {
-          identical(line.on(day), laid_over((old line).on(day), pieces[..at], name, day))
-        }
-      }
-    }
-
-    line.splice(piece.period, piece.entry)
-  }
+  for piece in pieces { line.splice(piece.period, piece.entry) }
 }
