@@ -62,13 +62,21 @@ spec fn is_untouched(before: Table, after: Table, name: Name, day: Day) -> Bool 
     and every input in entry.formula.inputs() { before.on(input, day) == after.on(input, day) }
 }
 
+spec fn is_amended_on(
+  before: Table,
+  changes: [Change],
+  after: Table,
+  name: Name,
+  day: Day,
+) -> Bool {
+  is_kept(before, changes, after, name, day)
+    and (is_fresh(after, name, day) or is_untouched(before, after, name, day))
+}
+
 // Whether `after` is what the changes make of `before`.
 pub spec fn is_amended(before: Table, changes: [Change], after: Table) -> Bool {
   (every change in changes { is_in_force(change, after) }) and every name: Name {
-    every day: Day {
-      is_kept(before, changes, after, name, day)
-        and (is_fresh(after, name, day) or is_untouched(before, after, name, day))
-    }
+    every day: Day { is_amended_on(before, changes, after, name, day) }
   }
 }
 
@@ -114,7 +122,15 @@ pub fn check(before: Table, changes: [Change], after: Table) {
   for change in changes { check_in_force(change, after) }
 
   named = NamedDays(changes)
-  for name in Set.of(before.timelines.keys() + after.timelines.keys()) {
+  names = Set.of(before.timelines.keys() + after.timelines.keys())
+  for name in names {
+    // This spares the prover a long search.
+    invariant every done: Name {
+      every day: Day {
+        (names.has(done) and _rest.has(done)) or is_amended_on(before, changes, after, done, day)
+      }
+    }
+
     check_kept(before, changes, named, after, name)
     check_results(before, after, name)
   }

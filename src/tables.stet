@@ -24,7 +24,17 @@ pub Gap is Shown {
   fn text(self) -> Text { "{@name} would have no definition {@period}" }
 }
 
-pub fn Table.on(self, name: Name, day: Day) -> read Entry? { (try @timelines.get(name)).on(day) }
+pub fn Table.on(self, name: Name, day: Day) -> read Entry? {
+  // The other claims see a table through this, and `show` prints its spans, so the two must agree.
+  claim (result is not none) == (@timelines.get(name) is some(line) and line.covers(day))
+  claim if @timelines.get(name) is some(line) {
+    every span in line.spans {
+      not span.period.has(day) or identical(result, some(span.item))
+    }
+  }
+
+  (try @timelines.get(name)).on(day)
+}
 
 // Whether the value has one entry all through `period`, or none at all.
 pub spec fn Table.is_steady(self, name: Name, period: Period) -> Bool {
