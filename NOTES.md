@@ -20,6 +20,7 @@
 - `round` takes ties away from 0, `round_up` goes toward larger numbers, and `round_down` toward smaller ones.
 - A formula's inputs have to be defined on all of its days. No value may be calculated from itself on any one day.
 - One amendment can't define a value twice on the same day. Its changes are judged together, in any order.
+- Reading a table calculates nothing again. So a wrong result that another program has published is shown as it is, and doesn't stop an amendment. It stays until one defines that value, or something that it's calculated from, on those days.
 - Two changes overlap even if they say the same thing.
 - An amendment counts as already published if a revision has the same author, reason, base and changes.
 - The author is whatever the file says. Only the registry's token controls who may publish.

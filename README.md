@@ -50,16 +50,44 @@ The samples are a CSV file with the columns `name`, `tax` (which names a set of 
 | 3 | Stopped for review |
 | 4 | The registry failed or is damaged, and this run published nothing |
 | 5 | The commit may have been made. Run the same command again, with the file unchanged |
+| 101 | A bug in this program, or lost output. If the check before a commit found the bug, nothing was published |
 
 ## What's proved, and what isn't
-**Proved:**
-- In every table that the program builds or reads, each value has exactly one definition on each day from its first to its last. Gaps are ruled out by a check on every call.
-- Splicing a piece into a timeline sets the piece's days and no others, and a table keeps every day that it's given no piece for.
-- Every set of bands that's calculated or read is in ascending order, by a check each time that one is made. The tax is never below 0 or above the income.
-- A commit is only sent for an amendment that isn't in the history that was read, and that overlaps nothing there after its base. It only stops for an overlap if there is one.
-- A commit is only sent after the call that stages that revision has succeeded. `preview` never stages or commits.
-- Adding a revision to the history leaves the earlier ones as they were.
+### Proved
+**Tables and bands**
+- In every table that the program builds or reads, each value has exactly one definition on each day from its first to its last. Gaps are ruled out by a check on every call, and a gap that's reported is a real one.
+- Splicing pieces into a table gives each piece's days its entry, with a later piece over an earlier one, and leaves every other day alone.
+- Every set of bands that's calculated or read is in ascending order, by a check each time that one is made. That check accepts all bands that ascend and are in range.
 
-**Checked at run time:** an amendment's pieces are tried on the latest table before they're staged. Each revision that's read has to match its fingerprint, which covers all those before it. To notice a registry that has dropped its latest revisions or rewritten their fingerprints too, keep the last fingerprint that `history` printed.
+**What becomes of an amendment**
+- A commit is only sent for an amendment that isn't in the history that was read, and that overlaps nothing there after its base. Its pieces have passed the check below, against that history's latest table.
+- Given a base that exists, an amendment is "already published" exactly when a revision has it. Otherwise it stops for an overlap exactly when there is one. If there's none, it goes ahead whenever its pieces can be worked out and leave no gap. When they can be is only tested.
+- It only "changes nothing" if it overlaps nothing, and the latest table already has each of its formulas on all of their days.
 
-**Only tested:** that an amendment comes to the right pieces, with no dependent value left stale (against a day-by-day model); reading the files; the arithmetic and the amount of tax; what's printed; and that a publication happens once and whole, with lost replies, kills and authors racing. That last also relies on the registry keeping to its protocol.
+**Publishing**
+- A commit is only sent after each of that revision's parts has been staged. The parts, joined in order, are its pieces, and the commit has its fingerprint, its amendment and the number of parts. The calls' addresses are only tested. `preview` never stages or commits.
+- Publishing only reports a new revision if its commit was confirmed, or it was read back. If it reports neither that nor a doubt, then each commit that it sent is known to have had no effect, or lost its number to another revision. Turning that into an exit code is only tested.
+
+**Reading back**
+- The history takes a revision exactly when it has the next number and matches its fingerprint, which covers all those before it. Adding one leaves the earlier ones as they were. That the fingerprint is the one in REGISTRY.md is only tested.
+- The table at a revision is the pieces up to there, each laid over those before it. If it could be read once, it's the same whatever is added later. Decoding the registry's JSON is only tested.
+
+**Numbers**
+- A sample's tax is each band's rate on the income inside it, to the nearest cent, and is never below 0 or above the income. Its tax before and after is right for every day of each period that's compared, and no day on which its bands get a piece is left out.
+- Adding, subtracting, multiplying, dividing and comparing two numbers are exact, and a result is rounded to six places with ties going away from 0. Which of those a formula calls for, and the `round` functions, are only tested.
+
+### Checked at run time
+Working out an amendment's pieces isn't proved. Instead, the table that they come to is checked before anything is staged or previewed, by src/audit.stet. It's proved that a table only passes if:
+- each change's formula is in force on all of its days, and no other definition has changed;
+- nothing at all has changed on a day that the amendment doesn't name;
+- each result that's new, or has an input that changed, is what its formula comes to from that day's values. So a table with no result out of date never gets one.
+
+The check uses the program's own calculation of a formula. That it never stops a good amendment is only tested.
+
+Each revision that's read is checked against its fingerprint. To notice a registry that has dropped its latest revisions or rewritten their fingerprints too, keep the last fingerprint that `history` printed.
+
+### Only tested
+- That an amendment is accepted or refused as it should be, circles included, and that its pieces don't overlap or repeat what's there. Long histories on old bases are compared with a slow model, in src/model.tests.
+- What a formula comes to, which test/formulas.py compares with Python's fractions.
+- Reading the files, and what's printed.
+- That a publication happens once and whole, with lost replies, kills and authors racing. That also relies on the registry keeping to its protocol.
