@@ -73,7 +73,7 @@ The samples are a CSV file with the columns `name`, `tax` (which names a set of 
 - The table at a revision is the pieces up to there, each laid over those before it. If it could be read once, it's the same whatever is added later. Decoding the registry's JSON is only tested.
 
 **Numbers**
-- A sample's tax is each band's rate on the income inside it, to the nearest cent, and is never below 0 or above the income. Its tax before and after is right for every day of each period that's compared, and no day on which its bands get a piece is left out.
+- A sample's tax is each band's rate on the income inside it, to the nearest cent, and is never below 0 or above the income. Its tax before and after is right for every day of each period that's compared, and no day on which its bands get a piece is left out. That the report compares with the table just before the revision is only tested.
 - Adding, subtracting, multiplying, dividing and comparing two numbers are exact, and a result is rounded to six places with ties going away from 0. Which of those a formula calls for, and the `round` functions, are only tested.
 
 ### Checked at run time
