@@ -5,7 +5,7 @@
 2. **Can authors overlap with themselves?** The spec speaks of two authors. An overlap stops for review whoever wrote it, since an old draft could otherwise undo its own author's newer correction.
 3. **What ascends in a set of bands?** The thresholds do, strictly. Rates may fall as well as rise. The spec gives no ranges, but a threshold below 0 or a band's rate outside 0% to 100% is refused, so that `20` typed for `20%` can't tax someone more than they earn.
 4. **Which days are covered?** Every day from a value's first to its last. An amendment may extend that at either end, but not leave a gap. The spec has no repeal, so a covered day stays covered.
-5. **Which registry?** The spec names no protocol, so REGISTRY.md defines a small one.
+5. **Which registry?** The spec names no protocol, so REGISTRY.md defines a small one. It has the registry check each commit's fingerprint, since a revision that's damaged on its way could never be taken back.
 
 ## Rules that must always hold
 1. Each value has exactly one definition on every covered day.

@@ -90,4 +90,4 @@ Each revision that's read is checked against its fingerprint. To notice a regist
 - That an amendment is accepted or refused as it should be, circles included, and that its pieces don't overlap or repeat what's there. Long histories on old bases are compared with a slow model, in src/model.tests.
 - What a formula comes to, which test/formulas.py compares with Python's fractions.
 - Reading the files, and what's printed.
-- That a publication happens once and whole, with lost replies, kills and authors racing. That also relies on the registry keeping to its protocol.
+- That a publication happens once and whole, with lost replies, damaged parts, kills and authors racing. That also relies on the registry keeping to its protocol.

@@ -29,7 +29,7 @@ The registry keeps a list of revisions, numbered from 1, and never changes or re
 1. `PUT /stages/FINGERPRINT/PART` stages a list of pieces, which no reader sees. There's a part for each value, numbered from 0. Sending one again replaces it.
 2. `PUT /revisions/N` commits them, with `{"fingerprint": …, "amendment": …, "parts": 3}`. In one atomic step, the registry:
    - responds with 409 unless the latest revision is N - 1;
-   - responds with 422 unless all of those parts are staged;
+   - responds with 422 unless all of those parts are staged, and the revision that they'd make matches the fingerprint. Otherwise one part that was damaged on its way would stop every reader there for good;
    - adds revision N, whose pieces are the parts joined in order, and responds with 201.
 
 So each number is taken once, and a commit that's repeated or arrives late can do no harm. The registry may discard a stage whenever it likes.

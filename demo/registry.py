@@ -2,6 +2,7 @@
 
     python3 demo/registry.py PORT TOKEN
 """
+import hashlib
 import http.server
 import json
 import sys
@@ -40,6 +41,10 @@ class Registry(http.server.ThreadingHTTPServer):
         if not all(key in self.staged for key in keys):
             return 422
         pieces = [piece for key in keys for piece in self.staged.pop(key)]
+        previous = self.revisions[-1]["fingerprint"] if self.revisions else ""
+        lines = [json.dumps(each, separators=(",", ":"), ensure_ascii=False) for each in (amendment, pieces)]
+        if hashlib.sha256("\n".join([previous, *lines]).encode()).hexdigest() != fingerprint:
+            return 422
         self.revisions.append(
             {"number": number, "fingerprint": fingerprint, "amendment": amendment, "pieces": pieces})
         return 201

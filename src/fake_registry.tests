@@ -1,5 +1,7 @@
 // A registry that follows REGISTRY.md. It keeps each revision as JSON, and knows nothing about tax.
+import codec
 import json
+import sha256
 import server/scenarios { FakeResponse, PeerRequest, Peers }
 
 const page_size = 2
@@ -9,6 +11,7 @@ pub shared type FakeRegistry {
   staged: Map<Text, Text> = Map(),
   racing: Text? = none,
   is_discarding: Bool = false,
+  damage: (Text, Text)? = none,
 }
 
 pub fn FakeRegistry.new() -> FakeRegistry { FakeRegistry {} }
@@ -26,7 +29,13 @@ pub FakeRegistry is Peers {
         FakeResponse { body: json.object().raw_list("revisions", page).finish() }
       }
       ["PUT", "stages", fingerprint, part] => {
-        @staged["{fingerprint}/{part}"] = request.body
+        body = if @damage.take() is some((from, to)) {
+          request.body.replace(from, to)
+        } else {
+          request.body
+        }
+
+        @staged["{fingerprint}/{part}"] = body
         FakeResponse { status: 204 }
       }
       ["PUT", "revisions", number] => FakeResponse { status: @commit(number, request) }
@@ -47,10 +56,14 @@ fn FakeRegistry.commit(edit self, number: Str, request: PeerRequest) -> Int {
   var pieces = List<Text>()
   for part in 0..request.int_at("parts") {
     staged = @staged.get("{fingerprint}/{part}") else panic("every part is staged before a commit")
-    pieces.push(staged[1..staged.size - 1])
+    pieces.push(staged.trim_prefix("[").trim_suffix("]"))
   }
 
   amendment = json.parse(request.body).at("amendment").json() catch _ { panic("a commit has one") }
+
+  previous = if @revisions.last() is some(latest) { fingerprint_in(latest) } else { "" }
+  contents = "{previous}\n{amendment}\n[{pieces.join(",")}]"
+  if codec.hex(sha256.sha256(contents)) != fingerprint { return 422 }
 
   // Nothing is published twice.
   expect not @revisions.any(revision => revision.contains(amendment))
@@ -67,6 +80,13 @@ fn FakeRegistry.commit(edit self, number: Str, request: PeerRequest) -> Int {
   )
   201
 }
+
+fn fingerprint_in(revision: Str) -> Text {
+  json.parse(revision).at("fingerprint").text() catch _ { panic("a revision has one") }
+}
+
+// Changes the next part that's staged, as a faulty network or proxy might.
+pub fn FakeRegistry.damage_next_part(edit self, from: Str, to: Str) { @damage = (from, to) }
 
 // Holds back the latest revision, and publishes it just ahead of the next commit.
 pub fn FakeRegistry.race_next_commit(edit self) { @racing = @revisions.pop() }

@@ -290,6 +290,16 @@ test "a stage that the registry discards publishes nothing, and is sent again by
   })
 }
 
+test "a part that's damaged on its way isn't published, whether or not it's still JSON" {
+  with_registry(() => {
+    write("Ann", 0, "rate from 2026-01-01 = 20%")
+    Peers.damage_next_part(`"0.2"`, each(`"0.3"`, `e"sra,`))
+    expect run_command("publish Ann").exit_code == 4 and Peers.revisions.is_empty()
+    expect last_line(run_command("publish Ann")) == "Published as revision 1."
+    expect run_command("show") == printed("Revision 1\nrate  from 2026-01-01  20%")
+  })
+}
+
 test "more parts than are sent at once are joined into just the planned revision" {
   with_registry(() => {
     var changes = "index from 2026-01-01 = 1\n"

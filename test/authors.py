@@ -34,3 +34,11 @@ for revision in registry.revisions:
     parts = [json.dumps(revision[key], separators=(",", ":"), ensure_ascii=False) for key in ("amendment", "pieces")]
     previous = hashlib.sha256("\n".join([previous, *parts]).encode()).hexdigest()
     assert revision["fingerprint"] == previous, revision
+
+# The demo's registry refuses a part that doesn't match its fingerprint.
+latest = registry.revisions[-1]
+registry.staged[latest["fingerprint"], 0] = latest["pieces"][1:]
+del registry.revisions[-1]
+assert registry.commit(16, latest["fingerprint"], latest["amendment"], 1) == 422
+registry.staged[latest["fingerprint"], 0] = latest["pieces"]
+assert registry.commit(16, latest["fingerprint"], latest["amendment"], 1) == 201
