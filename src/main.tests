@@ -176,6 +176,19 @@ test "a preview shows an overlap from both sides" {
   })
 }
 
+test "a review shows a change that the new base would pass over, though it doesn't overlap yet" {
+  with_registry(() => {
+    later_year = "rate from 2028-01-01 to 2028-12-31 = 25%"
+    seed(["rate from 2026-01-01 = 20%", later_year, "rate from 2027-01-01 to 2027-02-28 = 22%"])
+    write("Bob", 1, "rate from 2027-01-01 to 2027-12-31 = 21%")
+    review = run_command("publish Bob").stderr
+    expect review.ends_with("set its base to 3.\n")
+
+    // Bob may well agree to start his twelve months in March, which takes them into 2028.
+    expect review.contains(later_year)
+  })
+}
+
 test "a preview says when two changes only break a rule together" {
   with_registry(() => {
     seed([first_budget, "higher_threshold from 2027-01-01 = 15000"])
