@@ -37,7 +37,7 @@ The samples are a CSV file with the columns `name`, `tax` (which names a set of 
     basic_rate from 2027-04-06 = 21%
     income_tax from 2026-04-06 = bands(allowance: basic_rate, allowance + 38000: 40%)
 
-- `base` is the revision that you worked from, which `show` prints first. Later revisions are checked for changes to the same value on the same day. After a review, move the base as the message says.
+- `base` is the revision that you worked from, which `show` prints first. Later revisions are checked for changes to the same value on the same day. A review lists the revisions that a new base would pass over. Check your edits against them, and then move the base as it says.
 - A formula has numbers, percentages, other values, `+ - * /`, brackets, `min(a, b)` and `max(a, b)`. `round(a, step)`, `round_up` and `round_down` give a multiple of the step.
 - `bands(threshold: rate, …)` charges each rate from its threshold up to the next. Income below the first is free of tax.
 

@@ -171,6 +171,10 @@ test "a preview shows an overlap from both sides" {
       rate from 2027-01-01 to 2027-01-31 was also changed by Ann, in revision 2
         theirs: rate from 2027-01-01 = 22%
         yours:  rate from 2026-06-01 to 2027-01-31 = 21%
+      A new base lets you overwrite any of these changes, so check your edits against them:
+      Revision 2, by Ann: Budget
+        fingerprint {json.parse(Peers.revisions[1]).at("fingerprint").text()}
+        rate from 2027-01-01 = 22%
       Once you've agreed what should stand, edit the amendment and set its base to 2.
       """)
   })

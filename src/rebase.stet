@@ -11,8 +11,9 @@ pub type Plan = publish(Revision) | already_published(Revision) | changes_nothin
 // The amendment is wrong, whatever its author's colleagues have done.
 pub data Refusal { reason: Text }
 
-// The amendment can't be combined with what has been published since its base.
-pub type Review = overlaps(List<Overlap>) | breaks_a_rule(reason: Text)
+// The amendment can't be combined with what has been published since its base. `to_review` has the
+// revisions from there to the last that overlaps, all of which a new base will pass over.
+pub type Review = overlaps(List<Overlap>, to_review: List<Revision>) | breaks_a_rule(reason: Text)
 
 // Our change and one in a later revision both define a value during `period`.
 pub data Overlap { ours: Change, theirs: Change, revision: Int, author: Text, period: Period }
@@ -85,13 +86,13 @@ pub fn plan(published: History, amendment: Amendment) -> Plan {
   }
 
   // A change to other dates or values is never taken for an overlap.
-  claim if fails Review(:overlaps(_)) { is_overlapped(published, amendment) }
+  claim if fails Review(:overlaps(_, _)) { is_overlapped(published, amendment) }
 
   // An overlap always stops for review, and an amendment that fits and has none always goes ahead.
   claim if amendment.base <= published.revisions.size
       and published.revisions.all(earlier => earlier.amendment != amendment) {
     if is_overlapped(published, amendment) {
-      fails Review(:overlaps(_))
+      fails Review(:overlaps(_, _))
     } else {
       succeeds == fits(amendment, published, published.revisions.size)
     }
@@ -111,7 +112,10 @@ pub fn plan(published: History, amendment: Amendment) -> Plan {
   }
 
   overlaps = find_overlaps(amendment, published.revisions[amendment.base..])
-  if not overlaps.is_empty() { fail Review.overlaps(overlaps) }
+  if overlaps.last() is some(newest) {
+    to_review = copy published.revisions[amendment.base..newest.revision]
+    fail Review.overlaps(overlaps, to_review)
+  }
 
   pieces = checked_pieces(published.table_at(latest), amendment) catch Refusal(refusal) {
     // If it's wrong on its own base too, then it's refused for that, and no colleague is involved.
@@ -122,6 +126,7 @@ pub fn plan(published: History, amendment: Amendment) -> Plan {
   if pieces.is_empty() { :changes_nothing } else { :publish(published.next(amendment, pieces)) }
 }
 
+// Returns them in order of revision.
 fn find_overlaps(amendment: Amendment, unseen: [Revision]) -> List<Overlap> {
   claim result.is_empty() == every revision in unseen { not overlap(amendment, revision.amendment) }
 

@@ -43,7 +43,7 @@ test "a rebased change reaches a value that a colleague has just added" {
 test "one shared day stops for review, whoever wrote it and even if they agree" {
   published = after_bob("allowance from 2027-01-01 = 12000")
   changes = "allowance from 2026-01-01 to 2027-01-01 = {each(11000, 12000)}"
-  _ = plan(published, draft(each("Ann", "Bob"), 1, changes)) catch Review.overlaps([only]) {
+  _ = plan(published, draft(each("Ann", "Bob"), 1, changes)) catch Review.overlaps([only], _) {
     expect only.author == "Bob" and only.revision == 2
     expect only.period == period("2027-01-01", "2027-01-01")
     return
@@ -143,7 +143,7 @@ fn propose(edit published: History, proposal: Proposal) -> Outcome {
   decided = plan(published, amendment) catch e {
     return match e {
       Refusal(_) => :refused
-      Review(:overlaps(_)) => :overlapping
+      Review(:overlaps(_, _)) => :overlapping
       Review(:breaks_a_rule(_)) => :broken_together
       history.Damage(damage) => panic("{damage}")
     }

@@ -35,17 +35,13 @@ fn in_columns(rows: [List<Text>], alignments: [unicode.Align]) -> List<Text> {
 
 pub fn revisions(published: History) -> List<Text> {
   if published.revisions.is_empty() { return ["Nothing has been published."] }
+  published.revisions.flat_map(revision_details)
+}
 
-  var lines = List<Text>()
-  for revision in published.revisions {
-    lines.push(
-      "Revision {revision.number}, by {revision.amendment.author}: {revision.amendment.reason}"
-    )
-    lines.push("  fingerprint {revision.fingerprint}")
-    for change in revision.amendment.changes { lines.push("  {change}") }
-  }
-
-  lines
+fn revision_details(revision: Revision) -> List<Text> {
+  Revision { number, fingerprint, amendment, .. } = revision
+  ["Revision {number}, by {amendment.author}: {amendment.reason}", "  fingerprint {fingerprint}"]
+    + amendment.changes.map(change => "  {change}")
 }
 
 // Shows what the plan changes. `verb` says what has become of it, if it has a new revision.
@@ -114,22 +110,26 @@ fn signed(change: Money) -> Text {
 
 pub fn review(reason: Review) -> List<Text> {
   details = match reason {
-    :overlaps(overlaps) => overlap_details(overlaps)
+    :overlaps(overlaps, to_review) => overlaps.flat_map(overlap_details) + new_base(to_review)
     :breaks_a_rule(problem) => ["It fits its base, but not the revisions since: {problem}"]
   }
 
   ["stopped for review, and nothing was published"] + details
 }
 
-fn overlap_details(overlaps: [Overlap]) -> List<Text> {
-  var lines = List<Text>(), reviewed = 0
-  for Overlap { ours, theirs, revision, author, period } in overlaps {
-    lines.push("{ours.name} {period} was also changed by {author}, in revision {revision}")
-    lines.append(["  theirs: {theirs}", "  yours:  {ours}"])
-    reviewed = max(reviewed, revision)
-  }
+fn overlap_details(overlap: Overlap) -> List<Text> {
+  Overlap { ours, theirs, revision, author, period } = overlap
+  [
+    "{ours.name} {period} was also changed by {author}, in revision {revision}",
+    "  theirs: {theirs}",
+    "  yours:  {ours}",
+  ]
+}
 
-  // A later base than this could pass over an overlap that the author hasn't been shown.
-  lines
-    + ["Once you've agreed what should stand, edit the amendment and set its base to {reviewed}."]
+// The author may move their dates or add a value, so they need to see what doesn't overlap too.
+fn new_base(to_review: [Revision]) -> List<Text> {
+  base = to_review.last()?.number else panic("an overlap is in a revision")
+  ["A new base lets you overwrite any of these changes, so check your edits against them:"]
+    + to_review.flat_map(revision_details)
+    + ["Once you've agreed what should stand, edit the amendment and set its base to {base}."]
 }
