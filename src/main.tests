@@ -328,6 +328,18 @@ test "more parts than are sent at once are joined into just the planned revision
   })
 }
 
+test "a commit that only a gateway has answered isn't reported as published" {
+  with_registry(() => {
+    seed([first_budget])
+    write("Bob", 1, raise_allowance)
+    response = each(200, 202, 204)
+    set_peer_behavior("registry", Behavior { path: "/revisions/2", response: :status(response) })
+    result = run_command("publish Bob")
+    expect Peers.revisions.size == 1
+    expect result.exit_code == 5 and result.stdout == ""
+  })
+}
+
 test "a commit whose reply is lost is found in the history" {
   with_registry(() => {
     seed([first_budget])
