@@ -91,7 +91,8 @@ pub fn Registry.commit(self, revision: Revision, parts: Int) {
       })
   }
 
-  claim if succeeds { web.Client.request returned _ }
+  // It only succeeds if the registry says that it has added the revision.
+  claim if succeeds { last web.Client.request returned reply and reply.status == 201 }
 
   body =
     json.encode(Commit { fingerprint: revision.fingerprint, amendment: revision.amendment, parts })
