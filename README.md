@@ -66,7 +66,7 @@ The samples are a CSV file with the columns `name`, `tax` (which names a set of 
 
 **Publishing**
 - A commit is only sent after each of that revision's parts has been staged. The parts, joined in order, are its pieces, and the commit has its fingerprint, its amendment and the number of parts. The calls' addresses are only tested. `preview` never stages or commits.
-- Publishing only reports a new revision if its commit was confirmed, or it was read back. If it reports neither that nor a doubt, then each commit that it sent is known to have had no effect, or lost its number to another revision. Turning that into an exit code is only tested.
+- Publishing only reports a new revision if its commit was answered with 201, or it was read back. If it reports neither that nor a doubt, then each commit that it sent is known to have had no effect, or lost its number to another revision. Turning that into an exit code is only tested.
 
 **Reading back**
 - The history takes a revision exactly when it has the next number and matches its fingerprint, which covers all those before it. Adding one leaves the earlier ones as they were. That the fingerprint is the one in REGISTRY.md is only tested.

@@ -32,4 +32,4 @@ The registry keeps a list of revisions, numbered from 1, and never changes or re
    - responds with 422 unless all of those parts are staged, and the revision that they'd make matches the fingerprint. Otherwise one part that was damaged on its way would stop every reader there for good;
    - adds revision N, whose pieces are the parts joined in order, and responds with 201.
 
-So each number is taken once, and a commit that's repeated or arrives late can do no harm. The registry may discard a stage whenever it likes.
+So each number is taken once, and a commit that's repeated or arrives late can do no harm. Only a 201 confirms a commit, and after any other reply the command reads the revisions to see what happened. The registry may discard a stage whenever it likes.

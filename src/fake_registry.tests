@@ -12,6 +12,7 @@ pub shared type FakeRegistry {
   racing: Text? = none,
   is_discarding: Bool = false,
   damage: (Text, Text)? = none,
+  confirmation: Int? = none,
 }
 
 pub fn FakeRegistry.new() -> FakeRegistry { FakeRegistry {} }
@@ -78,7 +79,7 @@ fn FakeRegistry.commit(edit self, number: Str, request: PeerRequest) -> Int {
       + pieces.join(",")
       + "]\}"
   )
-  201
+  @confirmation.take() else 201
 }
 
 fn fingerprint_in(revision: Str) -> Text {
@@ -93,6 +94,8 @@ pub fn FakeRegistry.race_next_commit(edit self) { @racing = @revisions.pop() }
 
 // Discards all that's staged, just ahead of the next commit.
 pub fn FakeRegistry.discard_next_stage(edit self) { @is_discarding = true }
+
+pub fn FakeRegistry.confirm_next_commit_with(edit self, status: Int) { @confirmation = status }
 
 pub fn FakeRegistry.add(edit self, revision: Str) { @revisions.push(revision) }
 

@@ -340,6 +340,15 @@ test "a commit that only a gateway has answered isn't reported as published" {
   })
 }
 
+test "a commit that's made, but isn't answered with 201, is found in the history" {
+  with_registry(() => {
+    seed([first_budget])
+    write("Bob", 1, raise_allowance)
+    Peers.confirm_next_commit_with(200)
+    expect last_line(run_command("publish Bob")) == "Published as revision 2."
+  })
+}
+
 test "a commit whose reply is lost is found in the history" {
   with_registry(() => {
     seed([first_budget])

@@ -1,4 +1,5 @@
 // The HTTP registry that keeps the revisions. REGISTRY.md describes its protocol.
+import error
 import json { Json }
 import tasks
 import web
@@ -92,9 +93,17 @@ pub fn Registry.commit(self, revision: Revision, parts: Int) {
   }
 
   // It only succeeds if the registry says that it has added the revision.
-  claim if succeeds { last web.Client.request returned reply and reply.status == 201 }
+  claim if succeeds {
+    last web.Client.request returned reply and reply.status == 201
+  }
 
   body =
     json.encode(Commit { fingerprint: revision.fingerprint, amendment: revision.amendment, parts })
-  _ = @api.request("/revisions/{revision.number}", web.Request { method: "PUT", body: :json(body) })
+  call = web.Request { method: "PUT", body: :json(body) }
+  status = @api.request("/revisions/{revision.number}", call).status
+
+  // Any other success may have come from a gateway, so the history has to settle it.
+  if status != 201 {
+    fail error.outcome_unknown("the reply was {status}, not 201", :other, :peer)
+  }
 }
