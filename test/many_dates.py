@@ -29,11 +29,37 @@ def ten_rates(name, days=range(1, 11_000)):
     return [f"{name} {period} = {random.randrange(1, 90_000) / 10_000}%" for period in periods]
 
 
-# 3,000 towns each add their own rate to the state's, which is then changed all the way back.
-publish([f"state from {START} = 4%"])
-for first in range(0, 3000, 500):
-    publish([change for at in range(first, first + 500)
-             for change in [*ten_rates(f"town{at}"), f"total{at} from {START} = state + town{at}"]])
-seconds = publish([f"state from {START} = 5%"])
-print(f"{seconds:5.1f} s to backdate the state's rate")
-assert seconds < 15, seconds
+def towns(count, **options):
+    return [change for at in range(count) for change in ten_rates(f"town{at}", **options)]
+
+
+def mean(count):
+    return f"mean from {START} = ({' + '.join(f'town{at}' for at in range(count))}) / {count}"
+
+
+state = [f"state from {START} = 4%"]
+new_state = [f"state from {START} = 5%"]
+totals = [f"total{at} from {START} = state + town{at}" for at in range(3000)]
+quarters = range(91, 11_000, 91)
+capped = [f"cap from {START} = min(daily, 0)"] + [f"fee{at} from {START} = cap + {at}" for at in range(3000)]
+days = [START + datetime.timedelta(count) for count in range(10_000)]
+daily = [f"daily from {day} to {day} = {day.day}" for day in days[:-1]] + [f"daily from {days[-1]} = 1"]
+
+# Each is a series of amendments.
+SHAPES = {
+    "many values that are unrelated": [towns(3000)],
+    "one value that many others use": [state, towns(3000), totals, new_state],
+    "one value that uses many others": [towns(1500, days=quarters), [mean(1500)], towns(1500, days=quarters)],
+    "a daily value that its many users never feel": [daily + capped],
+}
+
+# Publishing should take time in proportion to the table that it leaves, as reading that does.
+too_slow = []
+for shape, amendments in SHAPES.items():
+    registry.revisions.clear()
+    seconds = max(publish(changes) for changes in amendments)
+    reading = cpu_seconds("show")
+    print(f"{seconds:6.2f} s to publish, and {reading:5.2f} s to read: {shape}")
+    if seconds > 20 * reading:
+        too_slow.append(shape)
+assert not too_slow, too_slow
