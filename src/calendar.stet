@@ -48,18 +48,3 @@ pub fn Period.after(self, part: Period) -> Period? {
   if part.last >= @last { return none }
   Period { first: max(@first, part.last + 1), last: @last }
 }
-
-// Cuts the days from the earliest of `periods` to the latest wherever one of them begins or ends,
-// and returns the parts in order.
-pub fn cut_at_edges(periods: [Period]) -> List<Period> {
-  var edges = Set<Int>()
-  for period in periods { edges.extend([Int(period.first), Int(period.last) + 1]) }
-
-  in_order = edges.keys().sorted()
-  var parts = List<Period>()
-  for at in 1..in_order.size {
-    parts.push(Period { first: Day(in_order[at - 1]), last: Day(in_order[at] - 1) })
-  }
-
-  parts
-}

@@ -14,6 +14,3 @@ test "periods that touch share no day, and one more day makes them overlap" {
   expect year.shared_with(period("2028-04-06")) is none
   expect year.shared_with(period("2028-04-05")) == period("2028-04-05", "2028-04-05")
 }
-
-expect cut_at_edges([period("2027-01-01"), period("2026-01-01", "2027-01-01")])
-  == [period("2026-01-01", "2026-12-31"), period("2027-01-01", "2027-01-01"), period("2027-01-02")]

@@ -60,6 +60,6 @@ for shape, amendments in SHAPES.items():
     seconds = max(publish(changes) for changes in amendments)
     reading = cpu_seconds("show")
     print(f"{seconds:6.2f} s to publish, and {reading:5.2f} s to read: {shape}")
-    if seconds > 20 * reading:
+    if seconds > 20 * reading + 1:  # The extra second is for staging, which is a call for each value.
         too_slow.append(shape)
 assert not too_slow, too_slow
