@@ -112,6 +112,19 @@ test "a revision that's skipped, or leaves a gap, is damage even if its fingerpr
   })
 }
 
+test "a plain number that another program has published with a wrong result shows that result" {
+  with_registry(() => {
+    first = draft("Ann", 0, "rate from 2026-01-01 = 20%")
+    var pieces = recalculate.pieces_for(Table.empty(), first.changes)
+    pieces[0].entry.value = :amount(fixtures.amount("0.25"))
+    Peers.add(json.encode(History.empty().next(first, pieces)))
+    expect run_command("show") == printed("Revision 1\nrate  from 2026-01-01  0.25 = 20%")
+
+    write("Bob", 1, "rate from 2026-01-01 = 20%")
+    expect run_command("publish Bob").stdout.contains("  was 0.25 = 20%\n  now 20%\n")
+  })
+}
+
 test "a registry that fails is reported, and isn't taken to be empty" {
   with_registry(() => {
     set_peer("registry", each(:down, :stall, :status(401), :status(404), :status(503)))
