@@ -1,5 +1,21 @@
 import ./amendment { Amendment }
+import ./amounts { Amount }
 import ./fixtures { draft }
+import ./formula { Value }
+
+// ## Entries
+
+fn value_of(source: Str) -> Value { formula.parse(source).calculate(Map()) }
+
+test "what's printed for an entry begins with its result, whatever its formula says" (
+  other: Amount,
+) {
+  sources: [Str] = ["0", "20%", "(0.2)", "-1", "12000", "1 / 3", "bands(0: 20%)", "bands(1: 20%)"]
+  value = each(sources.map(source => value_of(source)) + [Value.amount(other)])
+  entry = Entry { formula: formula.parse(each(sources)), value }
+  shown = Text(describe(entry).cut_text(" = ").0)
+  expect shown == "{value}" or value_of(shown) == value
+}
 
 // ## Reviews
 
