@@ -48,7 +48,10 @@ pub Formula is Shown, FromText {
   }
 }
 
-pub fn Formula.is_plain_number(self) -> Bool { @body is :amount(:number(_)) }
+// Whether this is just `value`, written as a plain number.
+pub fn Formula.spells(self, value: Value) -> Bool {
+  @body is :amount(:number(number)) and value == :amount(number)
+}
 
 // ## Parsing
 

@@ -8,7 +8,7 @@ import ./samples { Comparison, Taxpayer }
 import ./tables { Entry, Piece, Table }
 
 fn describe(entry: Entry) -> Text {
-  if entry.formula.is_plain_number() {
+  if entry.formula.spells(entry.value) {
     "{entry.formula}"
   } else {
     "{entry.value} = {entry.formula}"
