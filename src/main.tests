@@ -462,6 +462,18 @@ test "a tax that's new has no result before it, and a rise has a sign" {
   })
 }
 
+test "a sample that names a number is marked so, even when that number changes" {
+  with_registry(() => {
+    seed([first_budget])
+    write("Bob", 1, raise_allowance)
+    write_file("people.csv", "name,tax,income\nSlip,allowance,1000\n")
+    expect run_command("preview Bob --samples people.csv").stdout.split_text("\n\n").get(1) == """
+      Taxpayer  Tax         Income  Period                Before  After  Change
+      Slip      allowance  1000.00  no such set of bands
+      """
+  })
+}
+
 test "nothing is published if the samples can't be read" {
   with_registry(() => {
     write("Ann", 0, first_budget)
