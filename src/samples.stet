@@ -37,6 +37,9 @@ pub fn Taxpayer.compare(self, before: Table, pieces: [Piece]) -> List<Comparison
     any piece in pieces { @is_shown(before, piece, comparison) }
   }
 
+  // There's no comparison where there are no bands, which would hide a sample's mistaken name.
+  claim every comparison in result { comparison.before is not none or comparison.after is not none }
+
   // No day on which the bands change is left out.
   claim every piece in pieces {
     every day: Day {
