@@ -58,6 +58,7 @@ pub fn Taxpayer.compare(self, before: Table, pieces: [Piece]) -> List<Comparison
 
   var comparisons = List<Comparison>()
   for at, piece in pieces {
+    // The earlier pieces stay covered. Saying so spares the prover a long search.
     invariant every done in pieces[..at] { @is_covered(before, done, comparisons) }
 
     if piece.name != @tax { continue }
