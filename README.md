@@ -50,7 +50,7 @@ The samples are a CSV file with the columns `name`, `tax` (which names a set of 
 | 3 | Stopped for review |
 | 4 | The registry failed or is damaged, and this run published nothing |
 | 5 | The commit may have been made. Run the same command again, with the file unchanged |
-| 101 | A bug in this program, or lost output. If the check before a commit found the bug, nothing was published |
+| 101 | A bug in this program, or lost output. If the check before a commit found the bug, nothing was published, and a `--dev` build names the value and the days |
 
 ## What's proved, and what isn't
 ### Proved
@@ -60,7 +60,7 @@ The samples are a CSV file with the columns `name`, `tax` (which names a set of 
 - Every set of bands that's calculated or read is in ascending order, by a check each time that one is made. That check accepts all bands that ascend and are in range.
 
 **What becomes of an amendment**
-- A commit is only sent for an amendment that isn't in the history that was read, and that overlaps nothing there after its base. Its pieces have passed the check below, against that history's latest table.
+- A commit is only sent for an amendment that isn't in the history that was read, and that overlaps nothing there after its base. The base is taken on trust, as is each revision's list of its changes. The commit's pieces have passed the check below, against that history's latest table.
 - Given a base that exists, an amendment is "already published" exactly when a revision has it. Otherwise it stops for an overlap exactly when there is one. If there's none, it goes ahead whenever its pieces can be worked out and leave no gap. When they can be is only tested.
 - It only "changes nothing" if it overlaps nothing, and the latest table already has each of its formulas on all of their days.
 
@@ -89,5 +89,6 @@ Each revision that's read is checked against its fingerprint. To notice a regist
 ### Only tested
 - That an amendment is accepted or refused as it should be, circles included, and that its pieces don't overlap or repeat what's there. Long histories on old bases are compared with a slow model, in src/model.tests.
 - What a formula comes to, which test/formulas.py compares with Python's fractions.
-- Reading the files, and what's printed.
+- Reading the files, and what's printed. That includes a review's list of what the new base passes over.
+- That publishing takes time in proportion to the table, which test/many_dates.py tries on four shapes of table.
 - That a publication happens once and whole, with lost replies, damaged parts, kills and authors racing. That also relies on the registry keeping to its protocol.

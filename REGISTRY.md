@@ -22,6 +22,7 @@ The registry keeps a list of revisions, numbered from 1, and never changes or re
 ```
 - A period includes both of its days. One with no end runs to 9999-12-31.
 - The value of a set of bands is `{"bands": {"rows": [{"threshold": "12000", "rate": "0.21"}]}}`.
+- An amount has no trailing zeros, a formula has no spaces around it, and there are no other fields. The command works out a fingerprint from that spelling, and takes any other for damage.
 - The table at revision N is the pieces of revisions 1 to N, each laid over those before it.
 - The fingerprint is the SHA-256 of three lines, with no final line break: the previous revision's fingerprint (or nothing), the amendment, and the pieces. The last two are JSON with no spaces, with their fields in the order above, and with only quotes, backslashes and characters below U+0020 escaped.
 
