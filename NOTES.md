@@ -1,31 +1,31 @@
 # Notes
 
 ## Open questions about the spec
-1. **Is a shared dependent an overlap?** Two changes overlap if they define the same value on the same day. If they define different values that feed a third, or one defines a value that the other only recomputed, the later one is rebased and everything is recomputed. It stops for review only if the two together break a rule, such as the order of bands.
-2. **Can authors overlap with themselves?** The spec speaks of two authors. An overlap stops for review whoever wrote it, since an old draft could otherwise undo its own author's newer correction.
-3. **What ascends in a set of bands?** The thresholds do, strictly. Rates may fall as well as rise. The spec gives no ranges, but a threshold below 0 or a band's rate outside 0% to 100% is refused, so that `20` typed for `20%` can't tax someone more than they earn.
-4. **Which days are covered?** Every day from a value's first to its last. An amendment may extend that at either end, but not leave a gap. The spec has no repeal, so a covered day stays covered.
-5. **Which registry?** The spec names no protocol, so REGISTRY.md defines a small one. It has the registry check each commit's fingerprint, since a revision that's damaged on its way could never be taken back.
-6. **Should a base name a fingerprint?** It's only a number. If a registry is restored from a backup and loses revision 2, and a colleague then publishes a new revision 2, a draft with `base: 2` overwrites that with no review. Only a fingerprint that someone kept shows the loss. The alternative is to have authors copy part of the fingerprint into each amendment.
-7. **Should restating a value be recorded?** An amendment that changes nothing isn't published. So if one author freezes a rate, and another then raises it from the same base, there's no review, though in the other order there is. The alternative is a revision with no pieces.
-8. **Will other programs publish?** Their revisions are trusted. A wrong result is shown and used, and an overlap is found from the changes that a revision lists, even if its pieces do more. A revision that can't be read, has bands out of order or leaves a gap stops every later table and publication for good. The alternatives are a registry that checks these rules, or a way to set a revision aside.
-9. **Should an amendment mark its end?** A file that's cut short at `= 12`, from `= 12000`, is published as it stands. Only a preview would show that.
+1. **Should `expand` keep a tab?** It writes each change as `history` does, so a tab or another control character comes out as `�`. Its output then isn't the same amendment, and a formula with one has to be mended before it can be published. The alternative is to print tabs as they are, in `expand` alone.
 
 ## Rules that must always hold
 1. Each value has exactly one definition on every covered day.
 2. Tax bands are always in ascending order.
-3. An amendment changes only the days that it names, and no calculated value is left out of date.
-4. Nobody overwrites a change that they haven't seen: an overlap stops for review.
-5. An amendment is published whole or not at all, and never twice.
-6. What was published earlier can always be read back unchanged.
+3. After any amendment, every result on every day is what its formula comes to from that same revision's table. No later year is left out of date.
+4. Definitions change only on the days that an amendment names. On other days, a result changes only because something that it reads has changed.
+5. Nobody overwrites a change that they haven't seen: an overlap stops for review.
+6. An amendment is published whole or not at all, and never twice.
+7. What was published earlier can always be read back unchanged.
 
 ## Other rules that a user would notice
 - A formula is calculated exactly, and its result is rounded once to six places, with ties going away from 0. Other formulas use that rounded result. Numbers go up to about 9 trillion, and brackets 499 deep.
 - `round` takes ties away from 0, `round_up` goes toward larger numbers, and `round_down` toward smaller ones.
-- A formula's inputs have to be defined on all of its days. No value may be calculated from itself on any one day.
+- A formula's inputs have to be defined on all of its days, but `NAME on DATE` only has to be a number on that date. It's a circle, and refused, only where a value's result on some day needs that same result.
+- In a formula, only what follows `on` is a date. So `2027-04-06` alone is a subtraction, which a yearly line leaves as it is, and `cpi on 2027-04-06-1` takes 1 from that day's result.
+- A yearly line can't begin on 29 February or have that in its formula, even if it stands for just one line. Its `to` date may be one.
+- The thresholds in a set of bands ascend strictly, and none is below 0. Rates may fall as well as rise, and are between 0% and 100%.
+- A value covers every day from its first to its last. An amendment may extend that at either end, but not leave a gap, and there's no repeal.
 - One amendment can't define a value twice on the same day. Its changes are judged together, in any order.
-- Reading a table calculates nothing again. So a wrong result that another program has published is shown as it is, and doesn't stop an amendment. It stays until one defines that value, or something that it's calculated from, on those days.
-- Two changes overlap even if they say the same thing.
+- Only this program publishes, so revisions are trusted, and reading a table calculates nothing again. A wrong result would be shown and used until an amendment defined that value or changed a result that it reads. A revision that can't be read or leaves a gap would stop every later table.
+- Two changes overlap if they define the same value on the same day, even if they say the same thing or have the same author. Reading or recalculating a value isn't defining it, so such changes are rebased, and stop for review only if they break a rule together.
+- A base is only a number, since a registry never loses a revision.
+- An amendment that changes nothing isn't published, so restating a value doesn't stop a colleague from changing it.
+- An amendment doesn't mark its end, so a file that's cut short is published as it stands.
 - An amendment counts as already published if a revision has the same author, reason, base and changes.
 - The author is whatever the file says. Only the registry's token controls who may publish.
 - A sample's tax is on the whole income, isn't shared out by a period's length, and is rounded to the nearest cent, with half going up. A sample that names no set of bands is marked so, and doesn't stop a publication. One whose `tax` isn't spelled as a name, such as `Income Tax`, makes the file wrong, and so does stop it.
