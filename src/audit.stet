@@ -3,6 +3,7 @@
 import ./amendment { Change }
 import ./calendar { Day, Period }
 import ./formula { Formula, Name, Value }
+import ./results { Results }
 import ./tables { Entry, Table }
 import ./timeline { Timeline }
 
@@ -29,7 +30,7 @@ spec fn is_kept(before: Table, changes: [Change], after: Table, name: Name, day:
 }
 
 spec fn value_on(current: Table, name: Name, day: Day) -> Value? {
-  if current.on(name, day) is some(entry) { entry.value } else { none }
+  results.value_in(current.on(name, day))
 }
 
 // Whether `values` has what the table says of each of the names on `day`, and nothing else.
@@ -54,12 +55,14 @@ spec fn is_fresh(current: Table, name: Name, day: Day) -> Bool {
   }
 }
 
-// The value and all of its inputs are as they were.
+// The value and all of its inputs' results are as they were.
 spec fn is_untouched(before: Table, after: Table, name: Name, day: Day) -> Bool {
   entry = after.on(name, day) else return true
   before.on(name, day) == entry
     and entry.formula.inputs() returns _
-    and every input in entry.formula.inputs() { before.on(input, day) == after.on(input, day) }
+    and every input in entry.formula.inputs() {
+      value_on(before, input, day) == value_on(after, input, day)
+    }
 }
 
 spec fn is_amended_on(
@@ -122,6 +125,7 @@ pub fn check(before: Table, changes: [Change], after: Table) {
   for change in changes { check_in_force(change, after) }
 
   named = NamedDays(changes)
+  inputs = Inputs { was: Results.of(before), now: Results.of(after) }
   names = Set.of(before.timelines.keys() + after.timelines.keys())
   for name in names {
     // This spares the prover a long search.
@@ -132,7 +136,7 @@ pub fn check(before: Table, changes: [Change], after: Table) {
     }
 
     check_kept(before, changes, named, after, name)
-    check_results(before, after, name)
+    check_results(before, after, inputs, name)
   }
 }
 
@@ -207,9 +211,17 @@ fn check_kept(before: Table, changes: [Change], named: NamedDays, after: Table, 
   }
 }
 
+// The results that formulas read, before the amendment and after it.
+type Inputs { was: Results, now: Results }
+
+spec fn Inputs.are_of(self, before: Table, after: Table) -> Bool {
+  @was.are_of(before) and @now.are_of(after)
+}
+
 // A result that the amendment doesn't touch isn't calculated again. So if another program has
 // published a wrong one, that doesn't stop every amendment after it.
-fn check_results(before: Table, after: Table, name: Name) {
+fn check_results(before: Table, after: Table, inputs: Inputs, name: Name) {
+  proved require inputs.are_of(before, after)
   claim if succeeds {
     every day: Day {
       is_fresh(after, name, day) or is_untouched(before, after, name, day)
@@ -224,12 +236,19 @@ fn check_results(before: Table, after: Table, name: Name) {
       }
     }
 
-    rest = rest.after(check_first_result(before, after, name, rest)) else return
+    rest = rest.after(check_first_result(before, after, inputs, name, rest)) else return
   }
 }
 
 // Checks the first day of `period`, and returns the days from there that are just like it.
-fn check_first_result(before: Table, after: Table, name: Name, period: Period) -> Period {
+fn check_first_result(
+  before: Table,
+  after: Table,
+  inputs: Inputs,
+  name: Name,
+  period: Period,
+) -> Period {
+  proved require inputs.are_of(before, after)
   claim if succeeds {
     result.first == period.first and every day: Day {
       if result.has(day) {
@@ -241,28 +260,28 @@ fn check_first_result(before: Table, after: Table, name: Name, period: Period) -
   first = period.first
   var part = steady_part(before, after, name, period)
   entry = after.on(name, first) else return part
-  inputs = entry.formula.inputs()
+  used = entry.formula.inputs()
   var is_touched = before.on(name, first) != entry
-  for input in inputs {
+  for input in used {
     invariant part.first == first and before.is_steady(name, part) and after.is_steady(name, part)
     invariant is_touched or before.on(name, first) == entry
-    invariant every done in inputs {
+    invariant every done in used {
       _rest.has(done)
-        or (before.is_steady(done, part)
-          and after.is_steady(done, part)
-          and (is_touched or before.on(done, first) == after.on(done, first)))
+        or (inputs.was.is_steady(done, part)
+          and inputs.now.is_steady(done, part)
+          and (is_touched or inputs.was.on(done, first) == inputs.now.on(done, first)))
     }
 
-    part = steady_part(before, after, input, part)
-    if before.on(input, first) != after.on(input, first) { is_touched = true }
+    part = inputs.now.first_part(input, inputs.was.first_part(input, part))
+    if inputs.was.on(input, first) != inputs.now.on(input, first) { is_touched = true }
   }
 
   if is_touched {
-    values = values_on(after, inputs, first)
+    values = values_on(after, used, first)
     value = entry.formula.calculate(values) catch _ { fail Flaw.out_of_date(name, part) }
     if value != entry.value { fail Flaw.out_of_date(name, part) }
     prove every day: Day {
-      if part.has(day) { are_values(values, inputs, after, day) }
+      if part.has(day) { are_values(values, used, after, day) }
     }
 
     prove every day: Day {

@@ -1,0 +1,73 @@
+// What values come to on each day, without their formulas. A result that stays the same is kept as
+// one span, however often it's redefined, so whatever reads it needn't be calculated again.
+import ./calendar { Day, Period }
+import ./formula { Name, Value }
+import ./tables { Entry, Table }
+import ./timeline { Timeline }
+
+pub type Results { timelines: Map<Name, Timeline<Value>> = Map() }
+
+pub fn Results.empty() -> Results { Results {} }
+
+pub fn Results.on(self, name: Name, day: Day) -> read Value? { (try @timelines.get(name)).on(day) }
+
+// Whether these are the table's results, and nothing else.
+pub spec fn Results.are_of(self, current: Table) -> Bool {
+  every name: Name {
+    every day: Day { @on(name, day) == value_in(current.on(name, day)) }
+  }
+}
+
+pub spec fn value_in(entry: Entry?) -> Value? {
+  if entry is some(found) { found.value } else { none }
+}
+
+pub fn Results.of(current: Table) -> Results {
+  claim result.are_of(current)
+
+  var timelines = Map<Name, Timeline<Value>>()
+  for name, entries in current.timelines { timelines[name] = values_in(entries) }
+  Results { timelines }
+}
+
+fn values_in(entries: Timeline<Entry>) -> Timeline<Value> {
+  claim every day: Day { result.on(day) == value_in(entries.on(day)) }
+
+  var line = Timeline<Value>.empty()
+  for span in entries.spans { add_or_extend(edit line, span.period, span.item.value) }
+  line
+}
+
+pub fn Results.add(edit self, name: Name, period: Period, value: Value) {
+  add_or_extend(edit @timelines.get_or_insert(name, Timeline.empty()), period, value)
+}
+
+fn add_or_extend(edit line: Timeline<Value>, period: Period, value: Value) {
+  claim every day: Day {
+    line.on(day) == if period.has(day) { some(value) } else { (old line).on(day) }
+  }
+
+  var first = period.first
+  if line.spans.last() is some(previous)
+      and previous.period.last + 1 == period.first
+      and previous.item == value {
+    first = previous.period.first
+  }
+
+  line.splice(Period { first, last: period.last }, value)
+}
+
+// Whether the value has one result all through `period`, or none at all.
+pub spec fn Results.is_steady(self, name: Name, period: Period) -> Bool {
+  every day: Day {
+    if period.has(day) { @on(name, day) == @on(name, period.first) }
+  }
+}
+
+// Returns `period` as far as the first place where the value's result changes.
+pub fn Results.first_part(self, name: Name, period: Period) -> Period {
+  claim result.first == period.first and result.last <= period.last and @is_steady(name, result)
+
+  line = @timelines.get(name) else return period
+  Period { first: period.first, last: min(period.last, line.steady_until(period.first)) }
+}
