@@ -4,6 +4,7 @@ import graph
 import ./amendment { Change }
 import ./calendar { Day, Period }
 import ./formula { Formula, Name, Value }
+import ./results { Results }
 import ./tables { Entry, Piece, Table }
 import ./timeline { Timeline }
 
@@ -19,46 +20,30 @@ pub Problem is Shown {
   }
 }
 
-// A table, with new definitions laid over it. A value is *stale* on a day if it's changed then, or
-// is calculated from one that's stale. `results` has those days for each value that's been done.
+// A table, with new definitions laid over it. Each value is worked out from its earlier days to its
+// later ones, and is cut only at its own dates and where an input's result changes.
 type Overlay {
   published: read Table,
   changed: Map<Name, Timeline<Formula>>,
-  results: Map<Name, Timeline<Value>> = Map(),
+  old_results: Results,
+  new_results: Results = Results.empty(),  // only where they differ from the old ones
+  days_left: Map<Name, Period> = Map(),    // for each affected value that isn't finished
+  pieces: Map<Name, List<Piece>> = Map(),
 }
 
 // Returns a piece for each period in which a value's definition or result is different after the
 // changes, in order of name and then date. No two changes may define one value on the same day.
 pub fn pieces_for(published: Table, changes: [Change]) -> List<Piece> {
-  days = extent(changes) else return []
-  var overlay = Overlay(published, changes), pieces = Map<Name, List<Piece>>()
-
-  // Each group is cut only at its own dates and its inputs', and not at those of unrelated values.
-  for group in overlay.groups() {
-    var rest = days
-    loop {
-      stale = overlay.stale_in_order(group, rest.first)
-      period = overlay.steady_part(group, stale, rest)
-      for name in stale {
-        entry = overlay.calculate(name, period.first)
-        overlay.add_result(name, period, entry.value)
-        if published.on(name, period.first) == entry { continue }
-        add_or_extend(edit pieces.get_or_insert(name, []), Piece { name, period, entry })
-      }
-
-      rest = rest.after(period) else break
-    }
+  first = changes.map(change => change.period.first).min() else return []
+  var overlay = Overlay(published, changes)
+  affected = overlay.affected()
+  for name in affected {
+    overlay.days_left[name] = Period { first, last: calendar.end_of_time }
   }
 
-  pieces.keys().sorted().flat_map(name => pieces[name])
-}
+  for name in affected { overlay.finish(name) }
 
-// Returns the days from the first that a change names to the last.
-fn extent(changes: [Change]) -> Period? {
-  Period {
-    first: try changes.map(change => change.period.first).min(),
-    last: try changes.map(change => change.period.last).max(),
-  }
+  overlay.pieces.keys().sorted().flat_map(name => overlay.pieces[name])
 }
 
 fn add_or_extend(edit pieces: List<Piece>, take piece: Piece) {
@@ -77,7 +62,7 @@ fn Overlay.new(published: Table, changes: [Change]) -> Overlay {
     changed.get_or_insert(change.name, Timeline.empty()).splice(change.period, change.formula)
   }
 
-  Overlay { published, changed }
+  Overlay { published, changed, old_results: Results.of(published) }
 }
 
 fn Overlay.formula_on(self, name: Name, day: Day) -> read Formula? {
@@ -85,13 +70,9 @@ fn Overlay.formula_on(self, name: Name, day: Day) -> read Formula? {
   (try @published.on(name, day)).formula
 }
 
-fn Overlay.inputs_on(self, name: Name, day: Day) -> Set<Name> {
-  @formula_on(name, day)?.inputs() else Set()
-}
-
-// Returns the values that the changes can affect, each after those that it's ever calculated from.
-// Values that use each other, as they may on different days, share a group. Any other is alone.
-fn Overlay.groups(self) -> List<Set<Name>> {
+// Returns the values that the changes can affect, each after those that it's ever calculated from,
+// except where values use each other, as they may on different days.
+fn Overlay.affected(self) -> List<Name> {
   var users = Users()
   for name, line in @published.timelines {
     for span in line.spans { add_user(edit users, name, span.item.formula) }
@@ -101,8 +82,13 @@ fn Overlay.groups(self) -> List<Set<Name>> {
     for span in line.spans { add_user(edit users, name, span.item) }
   }
 
-  (affected, uses) = affected_by(@changed.keys(), users)
-  graph.strongly_connected_components(affected, uses).map(group => Set.of(group))
+  affected = graph.reachable(@changed.keys(), name => users.get(name)?.keys() else []).keys()
+  var uses = List<(Name, Name)>()
+  for input in affected {
+    for user in users.get(input) else continue { uses.push((user, input)) }
+  }
+
+  graph.strongly_connected_components(affected, uses).flat_map(group => group)
 }
 
 // The values whose formulas use each one.
@@ -112,84 +98,103 @@ fn add_user(edit users: Users, name: Name, formula: Formula) {
   for input in formula.inputs() { users.get_or_insert(input, Set()).add(name) }
 }
 
-// Returns `sources` and all that's calculated from them, and each (user, input) pair among those.
-fn affected_by(sources: [Name], users: Users) -> (List<Name>, List<(Name, Name)>) {
-  affected = graph.reachable(sources, name => users.get(name)?.keys() else []).keys()
-  var uses = List<(Name, Name)>()
-  for input in affected {
-    for user in users.get(input) else continue { uses.push((user, input)) }
-  }
+// ## The order of the work
 
-  (affected, uses)
+// One value's result on one day.
+data Need { name: Name, day: Day }
+
+fn Overlay.is_known(self, need: Need) -> Bool {
+  @days_left.get(need.name) is not some(left) or not left.has(need.day)
 }
 
-// Returns the group's values that are stale on `day`, each after those that it's calculated from.
-fn Overlay.stale_in_order(self, group: Set<Name>, day: Day) -> List<Name> {
-  var sources = List<Name>(), users = Users()
-  for name in group {
-    inputs = @inputs_on(name, day)
-    if @changed.get(name)?.on(day) is not none
-        or inputs.any(input => @results.get(input)?.on(day) is not none) {
-      sources.push(name)
+// Works out all of a value's days, and as many of other values' as it needs on the way. This has a
+// stack of its own, since a chain of values can be too long for recursion.
+fn Overlay.finish(edit self, name: Name) {
+  var stack: List<Need> = [Need { name, day: calendar.end_of_time }]
+  var waiting = Set<Name>()  // Each of these needs the next, and is only ever removed from the end.
+  while stack.last() is some(need) {
+    _ = waiting.swap_remove(need.name)
+    missing = if @is_known(need) { [] } else { @advance(need.name) }
+    if @is_known(need) {
+      _ = stack.pop()
+      continue
     }
 
-    for input in inputs {
-      if group.has(input) { users.get_or_insert(input, Set()).add(name) }
-    }
-  }
+    waiting.add(need.name)
+    for input in reverse missing {
+      // Nothing needs a later day than its own, so these are all waiting on the same day.
+      if waiting.position(input.name) is some(start) {
+        fail Problem.circular(input.day, copy waiting.keys()[start..])
+      }
 
-  (stale, uses) = affected_by(sources, users)
-  match graph.dependency_order(stale, uses) {
-    :sorted(names) => names
-    :cycle(names) => fail Problem.circular(day, names)
+      stack.push(input)
+    }
   }
 }
 
-// Returns `period` for as long as the same values of the group are stale, with the same results.
-fn Overlay.steady_part(self, group: Set<Name>, stale: [Name], period: Period) -> Period {
-  var part = period
-  for name in group {
-    part = first_part(@changed, name, @published.first_part(name, part))
-    for input in @inputs_on(name, part.first) { part = first_part(@results, input, part) }
+// Works out a value's days for as long as its inputs are known, and returns those that then aren't.
+fn Overlay.advance(edit self, name: Name) -> List<Need> {
+  while @days_left.get(name) is some(left) {
+    inputs = @formula_on(name, left.first)?.inputs() else Set()
+    missing =
+      inputs.map(input => Need { name: input, day: left.first }).filter(need => not @is_known(need))
+    if not missing.is_empty() { return missing }
+
+    period = @steady_part(name, inputs, left)
+    if @is_stale(name, inputs, period.first) { @recalculate(name, inputs, period) }
+    if left.after(period) is some(rest) {
+      @days_left[name] = rest
+    } else {
+      @days_left.swap_remove(name)
+    }
   }
 
-  for name in stale {
-    for input in @inputs_on(name, part.first) { part = @published.first_part(input, part) }
+  []
+}
+
+// Returns `period` for as long as the value has one formula, and its inputs are known not to
+// change.
+fn Overlay.steady_part(self, name: Name, inputs: Set<Name>, period: Period) -> Period {
+  var part = @published.first_part(name, period)
+  if @changed.get(name) is some(line) { part = up_to(part, line.steady_until(part.first)) }
+  for input in inputs {
+    part = @new_results.first_part(input, @old_results.first_part(input, part))
+    if @days_left.get(input) is some(left) { part = up_to(part, left.first - 1) }
   }
 
   part
 }
 
-// Returns `period` as far as the first place where the value's timeline changes.
-fn first_part<T>(timelines: Map<Name, Timeline<T>>, name: Name, period: Period) -> Period {
-  line = timelines.get(name) else return period
-  Period { first: period.first, last: min(period.last, line.steady_until(period.first)) }
+fn up_to(period: Period, last: Day) -> Period {
+  Period { first: period.first, last: min(period.last, last) }
 }
 
-fn Overlay.calculate(self, name: Name, day: Day) -> Entry {
+// ## Calculating
+
+// Whether a change defines the value on `day`, or a result that it reads has changed.
+fn Overlay.is_stale(self, name: Name, inputs: Set<Name>, day: Day) -> Bool {
+  @changed.get(name)?.on(day) is not none
+    or inputs.any(input => @new_results.on(input, day) is not none)
+}
+
+fn Overlay.recalculate(edit self, name: Name, inputs: Set<Name>, period: Period) {
+  day = period.first
+  entry = @calculate(name, inputs, day)
+  if @old_results.on(name, day) != entry.value { @new_results.add(name, period, entry.value) }
+  if @published.on(name, day) != entry {
+    add_or_extend(edit @pieces.get_or_insert(name, []), Piece { name, period, entry })
+  }
+}
+
+fn Overlay.calculate(self, name: Name, inputs: Set<Name>, day: Day) -> Entry {
   formula = @formula_on(name, day) else panic("a stale value has a formula")
-  var inputs = Map<Name, Value>()
-  for input in formula.inputs() {
-    if @results.get(input)?.on(day) is some(value) {
-      inputs[input] = value
-    } else if @published.on(input, day) is some(entry) {
-      inputs[input] = entry.value
+  var values = Map<Name, Value>()
+  for input in inputs {
+    if (@new_results.on(input, day) else @old_results.on(input, day)) is some(value) {
+      values[input] = value
     }
   }
 
-  value = formula.calculate(inputs) catch reason { fail Problem.incalculable(day, name, reason) }
+  value = formula.calculate(values) catch reason { fail Problem.incalculable(day, name, reason) }
   Entry { formula, value }
-}
-
-// A result that stays the same is kept as one span, so its users needn't be calculated again.
-fn Overlay.add_result(edit self, name: Name, period: Period, value: Value) {
-  edit line = @results.get_or_insert(name, Timeline.empty())
-  var first = period.first
-  if line.spans.last() is some(previous)
-      and previous.period.last + 1 == period.first
-      and previous.item == value {
-    first = previous.period.first
-  }
-
-  line.splice(Period { first, last: period.last }, value)
 }

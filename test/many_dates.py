@@ -44,6 +44,11 @@ quarters = range(91, 11_000, 91)
 capped = [f"cap from {START} = min(daily, 0)"] + [f"fee{at} from {START} = cap + {at}" for at in range(3000)]
 days = [START + datetime.timedelta(count) for count in range(10_000)]
 daily = [f"daily from {day} to {day} = {day.day}" for day in days[:-1]] + [f"daily from {days[-1]} = 1"]
+restated = [f"cap from {day} to {day} = {count} * 0" for count, day in enumerate(days)]
+fees = [f"fee{at} from {START} to {days[-1]} = cap + {at}" for at in range(3000)]
+ring = [f"town{at} from 1994-01-01 to 1994-12-31 = town{at + 1}" for at in range(2999)]
+ring += ["town2999 from 1994-01-01 to 1994-12-31 = 1%", "town2999 from 1993-01-01 to 1993-12-31 = town0"]
+ring += ["town0 from 1993-01-01 to 1993-12-31 = 1%"]
 
 # Each is a series of amendments.
 SHAPES = {
@@ -51,6 +56,8 @@ SHAPES = {
     "one value that many others use": [state, towns(3000), totals, new_state],
     "one value that uses many others": [towns(1500, days=quarters), [mean(1500)], towns(1500, days=quarters)],
     "a daily value that its many users never feel": [daily + capped],
+    "a value that's restated daily, and its many users": [restated, fees],
+    "many values that use each other on different days": [towns(3000) + ring],
 }
 
 # Publishing should take time in proportion to the table that it leaves, as reading that does.
