@@ -99,7 +99,14 @@ fn parse_change(name: Name, edit input: scan.Scanner) -> Change {
   if last < first { fail input.error("the last day is before the first") }
 
   input.expect_token("=")
-  Change { name, period: Period { first, last }, formula: formula.parse(input.rest) }
+  definition = formula.parse(input.rest)
+  for used in definition.inputs() {
+    if used.date is some(date) and date > first {
+      fail input.error("it uses {used}, which is after its own first day")
+    }
+  }
+
+  Change { name, period: Period { first, last }, formula: definition }
 }
 
 fn parse_day(edit input: scan.Scanner) -> Day {

@@ -43,6 +43,11 @@ expect mistake_in("rate from 2027-01-01 = ") == "line 1: expected a number or a 
 expect mistake_in("rate from 2027-01-01 = 1\nrate from 2026-01-01 to 2027-01-01 = 2")
   == "line 2: line 1 already defines rate on some of these days"
 
+expect mistake_in(headings + "a from 2027-01-01 = b on 2027-01-01") == "no mistake"
+
+expect mistake_in(headings + "a from 2027-01-01 = bands(0: min(1, b on 2027-01-02))")
+  == "line 4: it uses b on 2027-01-02, which is after its own first day"
+
 test "a damaged file is read or refused, without a panic" (position: u16, new_byte: u8?) {
   var bytes = copy example.bytes
   at = Int(position) % bytes.size

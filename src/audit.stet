@@ -2,7 +2,7 @@
 // recalculate's reasoning about which values and days a change can affect: it looks at all of them.
 import ./amendment { Change }
 import ./calendar { Day, Period }
-import ./formula { Formula, Name, Value }
+import ./formula { Formula, Input, Name, Value }
 import ./results { Results }
 import ./tables { Entry, Table }
 import ./timeline { Timeline }
@@ -20,37 +20,43 @@ pub spec fn is_in_force(change: Change, current: Table) -> Bool {
   }
 }
 
-// A value keeps its definition unless a change gives it another, and keeps its result too on a day
-// that no change names.
+// A value keeps its definition unless a change gives it another, and keeps its result too on the
+// days before the first that a change names.
 spec fn is_kept(before: Table, changes: [Change], after: Table, name: Name, day: Day) -> Bool {
   (changes.any(change => change.defines(name, day))
       or formula_on(after, name, day) == formula_on(before, name, day))
-    and (changes.any(change => change.period.has(day))
+    and (changes.any(change => change.period.first <= day)
       or after.on(name, day) == before.on(name, day))
 }
 
-spec fn value_on(current: Table, name: Name, day: Day) -> Value? {
-  results.value_in(current.on(name, day))
+// What a formula gets for `input`, when it's calculated for `day`.
+spec fn value_read(current: Table, input: Input, day: Day) -> Value? {
+  results.value_in(current.on(input.name, input.date else day))
 }
 
-// Whether `values` has what the table says of each of the names on `day`, and nothing else.
-spec fn are_values(values: Map<Name, Value>, names: Set<Name>, current: Table, day: Day) -> Bool {
-  every name: Name {
-    values.get(name) == if names.has(name) { value_on(current, name, day) } else { none }
+// Whether `values` has what the table says of each of the inputs for `day`, and nothing else.
+spec fn are_values(
+  values: Map<Input, Value>,
+  inputs: Set<Input>,
+  current: Table,
+  day: Day,
+) -> Bool {
+  every input: Input {
+    values.get(input) == if inputs.has(input) { value_read(current, input, day) } else { none }
   }
 }
 
 // Whether the entry's result is what its formula comes to, when it's given `values`.
-spec fn comes_from(entry: Entry, values: Map<Name, Value>) -> Bool {
+spec fn comes_from(entry: Entry, values: Map<Input, Value>) -> Bool {
   opaque
 
   entry.formula.calculate(values) returns value and value == entry.value
 }
 
-// The value's result is calculated from that day's results for its inputs.
+// The value's result is calculated from the same table's results for its inputs.
 spec fn is_fresh(current: Table, name: Name, day: Day) -> Bool {
   entry = current.on(name, day) else return true
-  any values: Map<Name, Value> {
+  any values: Map<Input, Value> {
     are_values(values, entry.formula.inputs(), current, day) and comes_from(entry, values)
   }
 }
@@ -61,8 +67,29 @@ spec fn is_untouched(before: Table, after: Table, name: Name, day: Day) -> Bool 
   before.on(name, day) == entry
     and entry.formula.inputs() returns _
     and every input in entry.formula.inputs() {
-      value_on(before, input, day) == value_on(after, input, day)
+      value_read(before, input, day) == value_read(after, input, day)
     }
+}
+
+// A result only changes where a change defines it, or where something that it reads has changed.
+spec fn has_cause(before: Table, changes: [Change], after: Table, name: Name, day: Day) -> Bool {
+  entry = after.on(name, day) else return true
+  before.on(name, day) == entry
+    or changes.any(change => change.defines(name, day))
+    or (entry.formula.inputs() returns _ and any input in entry.formula.inputs() {
+      value_read(before, input, day) != value_read(after, input, day)
+    })
+}
+
+spec fn is_recalculated(
+  before: Table,
+  changes: [Change],
+  after: Table,
+  name: Name,
+  day: Day,
+) -> Bool {
+  has_cause(before, changes, after, name, day)
+    and (is_fresh(after, name, day) or is_untouched(before, after, name, day))
 }
 
 spec fn is_amended_on(
@@ -72,8 +99,7 @@ spec fn is_amended_on(
   name: Name,
   day: Day,
 ) -> Bool {
-  is_kept(before, changes, after, name, day)
-    and (is_fresh(after, name, day) or is_untouched(before, after, name, day))
+  is_kept(before, changes, after, name, day) and is_recalculated(before, changes, after, name, day)
 }
 
 // Whether `after` is what the changes make of `before`.
@@ -125,7 +151,7 @@ pub fn check(before: Table, changes: [Change], after: Table) {
   for change in changes { check_in_force(change, after) }
 
   named = NamedDays(changes)
-  inputs = Inputs { was: Results.of(before), now: Results.of(after) }
+  both = BothResults { was: Results.of(before), now: Results.of(after) }
   names = Set.of(before.timelines.keys() + after.timelines.keys())
   for name in names {
     // This spares the prover a long search.
@@ -136,7 +162,7 @@ pub fn check(before: Table, changes: [Change], after: Table) {
     }
 
     check_kept(before, changes, named, after, name)
-    check_results(before, after, inputs, name)
+    check_results(before, changes, named, after, both, name)
   }
 }
 
@@ -154,12 +180,12 @@ fn has_formula(current: Table, name: Name, day: Day, wanted: Formula) -> Bool {
   current.on(name, day) is some(entry) and entry.formula == wanted
 }
 
-// The days that an amendment names: for any value, and for each one.
-type NamedDays { all: Timeline<Bool>, by_name: Map<Name, Timeline<Bool>> }
+// The first day that an amendment names, and the days that it names for each value.
+type NamedDays { first: Day?, by_name: Map<Name, Timeline<Bool>> }
 
 spec fn NamedDays.are_in(self, changes: [Change]) -> Bool {
-  every day: Day {
-    (not @all.covers(day) or changes.any(change => change.period.has(day))) and every name: Name {
+  (@first is none or changes.any(change => change.period.first == @first)) and every day: Day {
+    every name: Name {
       if @by_name.get(name) is some(days) and days.covers(day) {
         changes.any(change => change.defines(name, day))
       }
@@ -170,15 +196,18 @@ spec fn NamedDays.are_in(self, changes: [Change]) -> Bool {
 fn NamedDays.new(changes: [Change]) -> NamedDays {
   claim result.are_in(changes)
 
-  var named = NamedDays { all: Timeline.empty(), by_name: Map() }
+  var named = NamedDays { first: changes.map(change => change.period.first).min(), by_name: Map() }
   for change in changes {
     invariant named.are_in(changes)
 
-    named.all.splice(change.period, true)
     named.by_name.get_or_insert(change.name, Timeline.empty()).splice(change.period, true)
   }
 
   named
+}
+
+fn NamedDays.has_all(self, name: Name, period: Period) -> Bool {
+  @by_name.get(name) is some(days) and days.covers_all(period)
 }
 
 fn check_kept(before: Table, changes: [Change], named: NamedDays, after: Table, name: Name) {
@@ -198,13 +227,12 @@ fn check_kept(before: Table, changes: [Change], named: NamedDays, after: Table, 
     was = before.on(name, part.first)
     now = after.on(name, part.first)
     if was != now {
-      if not named.all.covers_all(part) { fail Flaw.other_days(name, part) }
+      if not (named.first is some(first) and first <= part.first) {
+        fail Flaw.other_days(name, part)
+      }
 
       is_same_formula = was is some(entry) and has_formula(after, name, part.first, entry.formula)
-      if not is_same_formula
-          and not (named.by_name.get(name) is some(days) and days.covers_all(part)) {
-        fail Flaw.redefined(name, part)
-      }
+      if not is_same_formula and not named.has_all(name, part) { fail Flaw.redefined(name, part) }
     }
 
     rest = rest.after(part) else return
@@ -212,84 +240,101 @@ fn check_kept(before: Table, changes: [Change], named: NamedDays, after: Table, 
 }
 
 // The results that formulas read, before the amendment and after it.
-type Inputs { was: Results, now: Results }
+type BothResults { was: Results, now: Results }
 
-spec fn Inputs.are_of(self, before: Table, after: Table) -> Bool {
+spec fn BothResults.are_of(self, before: Table, after: Table) -> Bool {
   @was.are_of(before) and @now.are_of(after)
 }
 
 // A result that the amendment doesn't touch isn't calculated again. So if another program has
 // published a wrong one, that doesn't stop every amendment after it.
-fn check_results(before: Table, after: Table, inputs: Inputs, name: Name) {
-  proved require inputs.are_of(before, after)
+fn check_results(
+  before: Table,
+  changes: [Change],
+  named: NamedDays,
+  after: Table,
+  both: BothResults,
+  name: Name,
+) {
+  proved require named.are_in(changes), both.are_of(before, after)
   claim if succeeds {
-    every day: Day {
-      is_fresh(after, name, day) or is_untouched(before, after, name, day)
-    }
+    every day: Day { is_recalculated(before, changes, after, name, day) }
   }
 
   var rest = calendar.all_time
   loop {
     invariant every day: Day {
-      if day < rest.first {
-        is_fresh(after, name, day) or is_untouched(before, after, name, day)
-      }
+      if day < rest.first { is_recalculated(before, changes, after, name, day) }
     }
 
-    rest = rest.after(check_first_result(before, after, inputs, name, rest)) else return
+    part = check_first_result(before, changes, named, after, both, name, rest)
+    rest = rest.after(part) else return
   }
 }
 
 // Checks the first day of `period`, and returns the days from there that are just like it.
 fn check_first_result(
   before: Table,
+  changes: [Change],
+  named: NamedDays,
   after: Table,
-  inputs: Inputs,
+  both: BothResults,
   name: Name,
   period: Period,
 ) -> Period {
-  proved require inputs.are_of(before, after)
+  proved require named.are_in(changes), both.are_of(before, after)
   claim if succeeds {
     result.first == period.first and every day: Day {
-      if result.has(day) {
-        is_fresh(after, name, day) or is_untouched(before, after, name, day)
-      }
+      if result.has(day) { is_recalculated(before, changes, after, name, day) }
     }
   }
 
   first = period.first
   var part = steady_part(before, after, name, period)
   entry = after.on(name, first) else return part
-  used = entry.formula.inputs()
-  var is_touched = before.on(name, first) != entry
-  for input in used {
-    invariant part.first == first and before.is_steady(name, part) and after.is_steady(name, part)
-    invariant is_touched or before.on(name, first) == entry
-    invariant every done in used {
-      _rest.has(done)
-        or (inputs.was.is_steady(done, part)
-          and inputs.now.is_steady(done, part)
-          and (is_touched or inputs.was.on(done, first) == inputs.now.on(done, first)))
-    }
-
-    part = inputs.now.first_part(input, inputs.was.first_part(input, part))
-    if inputs.was.on(input, first) != inputs.now.on(input, first) { is_touched = true }
+  inputs = entry.formula.inputs()
+  part = both.steady_part(inputs, part)
+  if not both.differ(inputs, first) {
+    if before.on(name, first) == entry { return part }
+    if not named.has_all(name, part) { fail Flaw.other_days(name, part) }
   }
 
-  if is_touched {
-    values = values_on(after, used, first)
-    value = entry.formula.calculate(values) catch _ { fail Flaw.out_of_date(name, part) }
-    if value != entry.value { fail Flaw.out_of_date(name, part) }
-    prove every day: Day {
-      if part.has(day) { are_values(values, used, after, day) }
-    }
+  values = values_read(after, inputs, first)
+  value = entry.formula.calculate(values) catch _ { fail Flaw.out_of_date(name, part) }
+  if value != entry.value { fail Flaw.out_of_date(name, part) }
+  prove every day: Day {
+    if part.has(day) { are_values(values, inputs, after, day) }
+  }
 
-    prove every day: Day {
-      if part.has(day) { is_fresh(after, name, day) }
+  prove every day: Day {
+    if part.has(day) { is_fresh(after, name, day) }
+  }
+
+  part
+}
+
+// Returns `period` as far as the first place where one of the inputs changes in either table.
+fn BothResults.steady_part(self, inputs: Set<Input>, period: Period) -> Period {
+  claim result.first == period.first and result.last <= period.last
+  claim every input in inputs {
+    input.date is not none
+      or (@was.is_steady(input.name, result) and @now.is_steady(input.name, result))
+  }
+
+  var part = period
+  for input in inputs {
+    if input.date is none {
+      part = @now.first_part(input.name, @was.first_part(input.name, part))
     }
   }
 
   part
+}
+
+fn BothResults.differ(self, inputs: Set<Input>, day: Day) -> Bool {
+  inputs.any(
+    input => @was.on(input.name, input.day_read(day)) != @now.on(input.name, input.day_read(day))
+  )
 }
 
 // Returns `period` as far as the first place where the value changes in either table.
@@ -300,12 +345,12 @@ fn steady_part(before: Table, after: Table, name: Name, period: Period) -> Perio
   after.first_part(name, before.first_part(name, period))
 }
 
-fn values_on(current: Table, names: Set<Name>, day: Day) -> Map<Name, Value> {
-  claim are_values(result, names, current, day)
+fn values_read(current: Table, inputs: Set<Input>, day: Day) -> Map<Input, Value> {
+  claim are_values(result, inputs, current, day)
 
-  var values = Map<Name, Value>()
-  for name in names {
-    if current.on(name, day) is some(entry) { values[name] = entry.value }
+  var values = Map<Input, Value>()
+  for input in inputs {
+    if current.on(input.name, input.day_read(day)) is some(entry) { values[input] = entry.value }
   }
 
   values

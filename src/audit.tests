@@ -25,7 +25,12 @@ expect check_as_raise(raise.replace("12-31", "12-30")) fails :not_applied(
   period("2027-12-31", "2027-12-31"),
 )
 
-expect check_as_raise("{raise}\nband_width from 2028-01-01 to 2028-01-01 = 1") fails :other_days(
+expect check_as_raise("{raise}\nband_width from 2026-12-31 to 2026-12-31 = 1") fails :other_days(
+  "band_width",
+  period("2026-12-31", "2026-12-31"),
+)
+
+expect check_as_raise("{raise}\nband_width from 2028-01-01 to 2028-01-01 = 1") fails :redefined(
   "band_width",
   period("2028-01-01", "2028-01-01"),
 )
@@ -95,4 +100,20 @@ test "a wrong result from another program doesn't stop an amendment, even on its
   before = without_dependents(budget(), "band_width from 2026-01-01 = 35000")
   text = each(raise, "basic_rate from 2027-01-01 = 21%")
   expect check(before, changes_in(text), amended(before, text)) succeeds
+}
+
+test "a later year has to follow a result that it reads, and can't move otherwise" {
+  before = amended(budget(), "relief from 2030-01-01 = allowance on 2027-12-31 / 10")
+  after = amended(before, raise)
+  expect check(before, changes_in(raise), after) succeeds
+
+  days = period("2040-01-01")
+  was = before.on("relief", days.first) else panic("it's defined")
+  left_behind = after.with_pieces([Piece { name: "relief", period: days, entry: was }])
+  expect check(before, changes_in(raise), left_behind) fails :out_of_date("relief", days)
+
+  shorter = raise.replace("12-31", "12-30")
+  now = after.on("relief", days.first) else panic("it's defined")
+  moved = amended(before, shorter).with_pieces([Piece { name: "relief", period: days, entry: now }])
+  expect check(before, changes_in(shorter), moved) fails :other_days("relief", days)
 }

@@ -3,6 +3,7 @@ import json { Json }
 import scan
 import ./amounts { Amount, Fraction }
 import ./bands { Band, Bands }
+import ./calendar { Day }
 
 const name_letters = ascii_set("abcdefghijklmnopqrstuvwxyz0123456789_")
 const number_letters = ascii_set("0123456789.")
@@ -27,13 +28,25 @@ pub Value is Shown {
   }
 }
 
+// A value that a formula reads: on a fixed date, or else on each of the formula's own days.
+pub data Input { name: Name, date: Day? = none }
+
+pub Input is Shown {
+  fn text(self) -> Text {
+    if @date is some(date) { "{@name} on {date}" } else { @name }
+  }
+}
+
+// Returns the day whose result is read, when a formula is calculated for `day`.
+pub fn Input.day_read(self, day: Day) -> Day { @date else day }
+
 // `source` is the author's own text, which is what gets published.
 pub type Formula { source: Text, body: Body }
 
 type Body = amount(Expression) | bands(List<(Expression, Expression)>)
 
 // A chain is worked out from left to right, so a long sum is no deeper than a short one.
-type Expression = number(Amount) | value(Name) | chain(Expression, List<(Operation, Expression)>)
+type Expression = number(Amount) | value(Input) | chain(Expression, List<(Operation, Expression)>)
 
 type Operation = add | subtract | multiply | divide | least | greatest | round(Round)
 
@@ -157,7 +170,11 @@ table function_named(name: Str) -> Operation? {
 
 fn parse_value_or_call(edit input: scan.Scanner) -> Expression {
   name = parse_name(edit input)
-  if not input.eat_token("(") { return :value(name) }
+  if input.eat_keyword("on", name_letters) {
+    return :value(Input { name, date: parse_date(edit input) })
+  }
+
+  if not input.eat_token("(") { return :value(Input { name }) }
 
   operation = function_named(name) else fail input.error("{name} isn't a function of numbers")
   left = parse_sum(edit input)
@@ -167,11 +184,20 @@ fn parse_value_or_call(edit input: scan.Scanner) -> Expression {
   :chain(left, [(operation, right)])
 }
 
+// This takes just a date's ten characters, since a `-` after them is a subtraction.
+fn parse_date(edit input: scan.Scanner) -> Day {
+  _ = input.skip_to_token()
+  text = input.rest.first_bytes(10)
+  date = Day.read(text) else fail input.error("expected a date, such as 2027-04-06")
+  input.expect_token(text)
+  date
+}
+
 // ## Calculating
 
 pub type Problem =
-  | undefined(Name)
-  | not_a_number(Name)
+  | undefined(Input)
+  | not_a_number(Input)
   | division_by_zero
   | too_large
   | bad_bands(bands.Invalid)
@@ -179,8 +205,8 @@ pub type Problem =
 pub Problem is Shown {
   fn text(self) -> Text {
     match self {
-      :undefined(name) => "it uses {name}, which isn't defined on that day"
-      :not_a_number(name) => "it uses {name} as a number, but that's a set of bands"
+      :undefined(input) => "it uses {input}, which isn't defined on that day"
+      :not_a_number(input) => "it uses {input} as a number, but that's a set of bands"
       :division_by_zero => "it divides by 0, or rounds to a multiple of 0"
       :too_large => "it's too large to publish"
       :bad_bands(reason) => "{reason}"
@@ -189,31 +215,31 @@ pub Problem is Shown {
 }
 
 // Returns the values that this is calculated from.
-pub fn Formula.inputs(self) -> Set<Name> {
-  var names = Set<Name>()
+pub fn Formula.inputs(self) -> Set<Input> {
+  var inputs = Set<Input>()
   match @body {
-    :amount(expression) => expression.add_inputs(edit names)
+    :amount(expression) => expression.add_inputs(edit inputs)
     :bands(rows) => for (threshold, rate) in rows {
-      threshold.add_inputs(edit names)
-      rate.add_inputs(edit names)
+      threshold.add_inputs(edit inputs)
+      rate.add_inputs(edit inputs)
     }
   }
 
-  names
+  inputs
 }
 
-fn Expression.add_inputs(self, edit names: Set<Name>) {
+fn Expression.add_inputs(self, edit inputs: Set<Input>) {
   match self {
     :number(_) => {}
-    :value(name) => names.add(name)
+    :value(input) => inputs.add(input)
     :chain(first, rest) => {
-      first.add_inputs(edit names)
-      for (_, operand) in rest { operand.add_inputs(edit names) }
+      first.add_inputs(edit inputs)
+      for (_, operand) in rest { operand.add_inputs(edit inputs) }
     }
   }
 }
 
-pub fn Formula.calculate(self, inputs: Map<Name, Value>) -> Value {
+pub fn Formula.calculate(self, inputs: Map<Input, Value>) -> Value {
   match @body {
     :amount(expression) => :amount(expression.amount(inputs))
     :bands(rows) => {
@@ -227,16 +253,16 @@ pub fn Formula.calculate(self, inputs: Map<Name, Value>) -> Value {
   }
 }
 
-fn Expression.amount(self, inputs: Map<Name, Value>) -> Amount {
+fn Expression.amount(self, inputs: Map<Input, Value>) -> Amount {
   @exact(inputs).to_amount() else fail Problem.too_large
 }
 
-fn Expression.exact(self, inputs: Map<Name, Value>) -> Fraction {
+fn Expression.exact(self, inputs: Map<Input, Value>) -> Fraction {
   match self {
     :number(amount) => Fraction(amount)
-    :value(name) => match inputs.get(name) else fail Problem.undefined(name) {
+    :value(input) => match inputs.get(input) else fail Problem.undefined(input) {
       :amount(amount) => Fraction(amount)
-      :bands(_) => fail Problem.not_a_number(name)
+      :bands(_) => fail Problem.not_a_number(input)
     }
     :chain(first, rest) => {
       var total = first.exact(inputs)

@@ -1,9 +1,9 @@
 // Works out the pieces that an amendment's changes come to: the changed values, and all that's
-// calculated from them.
+// calculated from them, on the same days or later ones.
 import graph
 import ./amendment { Change }
 import ./calendar { Day, Period }
-import ./formula { Formula, Name, Value }
+import ./formula { Formula, Input, Name, Value }
 import ./results { Results }
 import ./tables { Entry, Piece, Table }
 import ./timeline { Timeline }
@@ -95,7 +95,7 @@ fn Overlay.affected(self) -> List<Name> {
 type Users = Map<Name, Set<Name>>
 
 fn add_user(edit users: Users, name: Name, formula: Formula) {
-  for input in formula.inputs() { users.get_or_insert(input, Set()).add(name) }
+  for input in formula.inputs() { users.get_or_insert(input.name, Set()).add(name) }
 }
 
 // ## The order of the work
@@ -136,8 +136,9 @@ fn Overlay.finish(edit self, name: Name) {
 fn Overlay.advance(edit self, name: Name) -> List<Need> {
   while @days_left.get(name) is some(left) {
     inputs = @formula_on(name, left.first)?.inputs() else Set()
-    missing =
-      inputs.map(input => Need { name: input, day: left.first }).filter(need => not @is_known(need))
+    missing = inputs
+      .map(input => Need { name: input.name, day: input.day_read(left.first) })
+      .filter(need => not @is_known(need))
     if not missing.is_empty() { return missing }
 
     period = @steady_part(name, inputs, left)
@@ -154,12 +155,13 @@ fn Overlay.advance(edit self, name: Name) -> List<Need> {
 
 // Returns `period` for as long as the value has one formula, and its inputs are known not to
 // change.
-fn Overlay.steady_part(self, name: Name, inputs: Set<Name>, period: Period) -> Period {
+fn Overlay.steady_part(self, name: Name, inputs: Set<Input>, period: Period) -> Period {
   var part = @published.first_part(name, period)
   if @changed.get(name) is some(line) { part = up_to(part, line.steady_until(part.first)) }
   for input in inputs {
-    part = @new_results.first_part(input, @old_results.first_part(input, part))
-    if @days_left.get(input) is some(left) { part = up_to(part, left.first - 1) }
+    if input.date is not none { continue }
+    part = @new_results.first_part(input.name, @old_results.first_part(input.name, part))
+    if @days_left.get(input.name) is some(left) { part = up_to(part, left.first - 1) }
   }
 
   part
@@ -172,12 +174,12 @@ fn up_to(period: Period, last: Day) -> Period {
 // ## Calculating
 
 // Whether a change defines the value on `day`, or a result that it reads has changed.
-fn Overlay.is_stale(self, name: Name, inputs: Set<Name>, day: Day) -> Bool {
+fn Overlay.is_stale(self, name: Name, inputs: Set<Input>, day: Day) -> Bool {
   @changed.get(name)?.on(day) is not none
-    or inputs.any(input => @new_results.on(input, day) is not none)
+    or inputs.any(input => @new_results.on(input.name, input.day_read(day)) is not none)
 }
 
-fn Overlay.recalculate(edit self, name: Name, inputs: Set<Name>, period: Period) {
+fn Overlay.recalculate(edit self, name: Name, inputs: Set<Input>, period: Period) {
   day = period.first
   entry = @calculate(name, inputs, day)
   if @old_results.on(name, day) != entry.value { @new_results.add(name, period, entry.value) }
@@ -186,15 +188,17 @@ fn Overlay.recalculate(edit self, name: Name, inputs: Set<Name>, period: Period)
   }
 }
 
-fn Overlay.calculate(self, name: Name, inputs: Set<Name>, day: Day) -> Entry {
+fn Overlay.calculate(self, name: Name, inputs: Set<Input>, day: Day) -> Entry {
   formula = @formula_on(name, day) else panic("a stale value has a formula")
-  var values = Map<Name, Value>()
+  var values = Map<Input, Value>()
   for input in inputs {
-    if (@new_results.on(input, day) else @old_results.on(input, day)) is some(value) {
-      values[input] = value
-    }
+    if @result_on(input.name, input.day_read(day)) is some(value) { values[input] = value }
   }
 
   value = formula.calculate(values) catch reason { fail Problem.incalculable(day, name, reason) }
   Entry { formula, value }
+}
+
+fn Overlay.result_on(self, name: Name, day: Day) -> read Value? {
+  @new_results.on(name, day) else @old_results.on(name, day)
 }

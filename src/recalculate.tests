@@ -51,7 +51,7 @@ test "a formula's inputs have to be defined on all of its days" {
   expect amended(budget(), "credit from 2025-12-31 = allowance / 10") fails Problem.incalculable(
     day("2025-12-31"),
     "credit",
-    :undefined("allowance"),
+    :undefined(Input { name: "allowance", date: none }),
   )
 }
 
@@ -88,6 +88,58 @@ test "a band follows the value that its rate comes from, and can't take more tha
     "income_tax",
     :bad_bands(:impossible_rate(_)),
   )
+}
+
+// ## Earlier values
+
+const upratings = """
+  a from 2026-01-01 to 2026-12-31 = 100
+  a from 2027-01-01 to 2027-12-31 = a on 2026-12-31 * 2
+  a from 2028-01-01 to 2028-12-31 = a on 2027-12-31 * 2
+  a from 2029-01-01 to 2029-12-31 = 500
+  a from 2030-01-01 = a on 2029-12-31 * 2
+  half from 2028-07-01 = a / 2
+  """
+
+fn uprated() -> Table { amended(Table.empty(), upratings) }
+
+test "a correction flows on through later years, as far as one that's a plain number" {
+  expect pieces_of(uprated(), "a from 2026-12-31 to 2026-12-31 = 110") == [
+    "a from 2026-12-31 to 2026-12-31: 110",
+    "a from 2027-01-01 to 2027-12-31: 220",
+    "a from 2028-01-01 to 2028-12-31: 440",
+    "half from 2028-07-01 to 2028-12-31: 220",
+  ]
+
+  expect pieces_of(uprated(), "a from 2026-01-01 to 2026-12-30 = 110").size == 1
+}
+
+fn problem_with(changes: Str) -> Text {
+  _ = pieces_of(uprated(), changes) catch problem { return "{problem}" }
+  "no problem"
+}
+
+test "an earlier value has to be a number on its date, and on no other" {
+  expect problem_with("b from 2020-01-01 to 2020-01-01 = 1\nc from 2027-01-01 = b on 2020-01-01")
+    == "no problem"
+  expect problem_with("b from 2027-01-01 = a on 2025-12-31")
+    == "on 2027-01-01, b is invalid: it uses a on 2025-12-31, which isn't defined on that day"
+  expect problem_with("a from 2026-12-31 to 2026-12-31 = bands(0: 1%)")
+    == "on 2027-01-01, a is invalid: it uses a on 2026-12-31 as a number, but that's a set of bands"
+}
+
+test "it's only a circle where a result needs itself, even if it would stay the same" {
+  expect problem_with("a from 2029-01-01 = a on 2029-01-01")
+    == "on 2029-01-01, a value is calculated from itself, by way of a"
+  expect problem_with("a from 2029-01-01 = half on 2029-01-01 * 2")
+    == "on 2029-01-01, a value is calculated from itself, by way of a, half"
+  expect pieces_of(uprated(), "a from 2029-01-01 = half on 2028-12-31")
+    == ["a from 2029-01-01: 200", "half from 2029-01-01: 100"]
+
+  // These use each other on all days but the first, and that's the only one that b reads.
+  mutual = "b from 2027-01-01 = c on 2027-01-01\nc from 2027-01-02 = b + 1"
+  expect pieces_of(uprated(), "{mutual}\nc from 2027-01-01 to 2027-01-01 = 5")
+    == ["b from 2027-01-01: 5", "c from 2027-01-01 to 2027-01-01: 5", "c from 2027-01-02: 6"]
 }
 
 // ## Against the model
