@@ -13,6 +13,7 @@ pub type Rule =
   | sum(Slot, Slot)
   | third(Slot)
   | bands(Slot, Slot, rate: Slot?)
+  | earlier(Slot, Stretch, plus: Slot?)  // reads that stretch's first day
 
 // All of time is cut into these stretches, and six of them are single days.
 const first_days = [-719_528, -400, 0, 1, 2, 3, 4, 5, 6, 400]
@@ -28,6 +29,11 @@ pub data Edit { slot: Slot, stretches: (Stretch, Stretch), rule: Rule }
 
 fn Edit.first(self) -> Int { min(@stretches.0, @stretches.1) }
 fn Edit.last(self) -> Int { max(@stretches.0, @stretches.1) }
+
+// A line can't read a date after its first day, so a later one stands for that day.
+fn Edit.allowed_rule(self) -> Rule {
+  if @rule is :earlier(slot, at, plus) { :earlier(slot, min(at, @first()), plus) } else { @rule }
+}
 
 pub fn Edit.collides(self, other: Edit) -> Bool {
   @slot == other.slot and @first() <= other.last() and other.first() <= @last()
@@ -46,7 +52,7 @@ pub fn without_collisions(edits: [Edit]) -> List<Edit> {
 // Returns the edits as an author would write them.
 pub fn written(edits: [Edit]) -> Text {
   lines = edits.map(change => {
-    "{change.slot.name} {days_of(change.first(), change.last())} = {change.rule.source()}"
+    "{change.slot.name} {days_of(change.first(), change.last())} = {change.allowed_rule().source()}"
   })
 
   lines.join("\n")
@@ -59,6 +65,7 @@ fn Rule.source(self) -> Text {
     :sum(left, right) => "{left.name} + {right.name}"
     :third(slot) => "{slot.name} / 3"
     :bands(low, high, rate) => "bands({low.name}: 10%, {high.name}: {rate?.name else "20%"})"
+    :earlier(slot, at, plus) => "{slot.name} on {days_of(at, at).first} + {plus?.name else "1"}"
   }
 }
 
@@ -78,7 +85,9 @@ pub data Model { rules: Map<(Slot, Int), Rule> = Map() }
 pub fn Model.after(self, edits: [Edit]) -> Model {
   var edited = copy self
   for change in edits {
-    for at in change.first()..=change.last() { edited.rules[(change.slot, at)] = change.rule }
+    for at in change.first()..=change.last() {
+      edited.rules[(change.slot, at)] = change.allowed_rule()
+    }
   }
 
   edited
@@ -86,9 +95,9 @@ pub fn Model.after(self, edits: [Edit]) -> Model {
 
 const one = 1_000_000
 
-// Returns millionths. With six values, a longer chain than that is a circle.
+// Returns millionths. With six values in ten stretches, a longer chain than that is a circle.
 fn Model.number(self, slot: Slot, at: Int, depth: Int = 0) -> Int? {
-  if depth > 6 { return none }
+  if depth > 60 { return none }
 
   match try @rules.get((slot, at)) {
     :fixed(number) => number * one
@@ -96,6 +105,10 @@ fn Model.number(self, slot: Slot, at: Int, depth: Int = 0) -> Int? {
     :sum(left, right) => (try @number(left, at, depth + 1)) + (try @number(right, at, depth + 1))
     :third(input) => ((try @number(input, at, depth + 1)) + 1) / 3
     :bands(_, _, _) => none
+    :earlier(input, then, plus) => {
+      added = if plus is some(other) { try @number(other, at, depth + 1) } else { one }
+      (try @number(input, then, depth + 1)) + added
+    }
   }
 }
 

@@ -40,6 +40,22 @@ test "a rebased change reaches a value that a colleague has just added" {
   expect latest_value(published, "credit", "2027-01-01") == "1100"
 }
 
+test "a correction and an uprating that reads it are rebased in either order" {
+  correction = "allowance from 2026-12-01 to 2026-12-31 = 11000"
+  uprating = "allowance from 2027-01-01 = allowance on 2026-12-31 * 110%"
+  (bobs, anns) = each((correction, uprating), (uprating, correction))
+  var published = after_bob(bobs)
+  publish(edit published, draft("Ann", 1, anns))
+  expect latest_value(published, "higher_threshold", "2027-01-01") == "42100"
+}
+
+test "a correction and an uprating that only break a rule together stop for review" {
+  correction = "band_width from 2026-12-01 to 2026-12-31 = 5000"
+  uprating = "band_width from 2027-01-01 = band_width on 2026-12-31 - 5000"
+  (bobs, anns) = each((correction, uprating), (uprating, correction))
+  expect plan(after_bob(bobs), draft("Ann", 1, anns)) fails Review.breaks_a_rule(_)
+}
+
 test "one shared day stops for review, whoever wrote it and even if they agree" {
   published = after_bob("allowance from 2027-01-01 = 12000")
   changes = "allowance from 2026-01-01 to 2027-01-01 = {each(11000, 12000)}"
@@ -162,11 +178,13 @@ fn propose(edit published: History, proposal: Proposal) -> Outcome {
 fn any_slot(edit rng: random.Rng) -> Slot { Slot.all[rng.below(Slot.all.size)] }
 
 fn any_edit(edit rng: random.Rng) -> Edit {
-  rule: Rule = match rng.below(7) {
+  rule: Rule = match rng.below(11) {
     0 => :sum(any_slot(edit rng), any_slot(edit rng))
     1 => :third(any_slot(edit rng))
     2 => :bands(any_slot(edit rng), any_slot(edit rng), any_slot(edit rng))
     3 | 4 => :plus(any_slot(edit rng), rng.below(4))
+    5 | 6 | 7 => :earlier(any_slot(edit rng), rng.below(10), none)
+    8 => :earlier(any_slot(edit rng), rng.below(10), any_slot(edit rng))
     else => :fixed(rng.below(4))
   }
 
