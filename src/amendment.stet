@@ -65,14 +65,14 @@ fn Draft.add_line(edit self, number: Int, line: Str) {
   name = formula.parse_name(edit input)
   if input.eat_token(":") { return @add_heading(name, input) }
 
-  change = parse_change(name, edit input)
+  (change, until) = parse_change(name, edit input)
   edit lines = @lines.get_or_insert(name, Timeline.empty())
   if lines.during(change.period).first() is some(earlier) {
     fail input.error("line {earlier.item} already defines {name} on some of these days")
   }
 
   lines.splice(change.period, number)
-  @changes.push(change)
+  if until is some(year) { @changes.append(each_year(change, year)) } else { @changes.push(change) }
 }
 
 fn Draft.add_heading(edit self, heading: Str, input: scan.Scanner) {
@@ -91,13 +91,16 @@ fn Draft.add_heading(edit self, heading: Str, input: scan.Scanner) {
 }
 
 const date_letters = ascii_set("0123456789-")
+const word_letters = ascii_set("abcdefghijklmnopqrstuvwxyz")
 
-fn parse_change(name: Name, edit input: scan.Scanner) -> Change {
+// Returns the line as one change, and the last year if it's a yearly line.
+fn parse_change(name: Name, edit input: scan.Scanner) -> (Change, Int?) {
   input.expect_token("from")
   first = parse_day(edit input)
   last = if input.eat_token("to") { parse_day(edit input) } else { calendar.end_of_time }
   if last < first { fail input.error("the last day is before the first") }
 
+  until = if input.eat_keyword("yearly", word_letters) { parse_until(edit input) } else { none }
   input.expect_token("=")
   definition = formula.parse(input.rest)
   for used in definition.inputs() {
@@ -106,10 +109,55 @@ fn parse_change(name: Name, edit input: scan.Scanner) -> Change {
     }
   }
 
-  Change { name, period: Period { first, last }, formula: definition }
+  change = Change { name, period: Period { first, last }, formula: definition }
+  if until is some(year) and yearly_mistake(change, year) is some(message) {
+    fail input.error(message)
+  }
+
+  (change, until)
 }
 
 fn parse_day(edit input: scan.Scanner) -> Day {
   Day.read(input.eat_word(date_letters))
     else fail input.error("expected a date, such as 2027-04-06")
+}
+
+// ## Yearly lines
+
+fn parse_until(edit input: scan.Scanner) -> Int {
+  if not input.eat_keyword("until", word_letters) { fail input.error("expected `until`") }
+
+  digits = input.eat_word(date_letters)
+  if digits.size == 4 and digits.parse_digits(10) is some(year) { return year }
+  fail input.error("expected a year with four digits")
+}
+
+// Returns why the change can't be repeated up to the year `until`, or none if it can.
+fn yearly_mistake(change: Change, until: Int) -> Text? {
+  Period { first, last } = change.period
+  if until < first.year() { return "the last year is before the first day's" }
+  if first.is_leap_day() or change.formula.inputs().any(used => used.date?.is_leap_day() == true) {
+    return "29 February doesn't come every year"
+  }
+
+  final_first = first.plus_years(until - first.year())
+  if last < final_first {
+    "the last day is before the last year begins, on {final_first}"
+  } else {
+    none
+  }
+}
+
+// Returns the changes that a yearly line stands for, which share out its period.
+fn each_year(change: Change, until: Int) -> List<Change> {
+  Period { first, last } = change.period
+  count = until - first.year() + 1
+  List.filled_by(count, years => Change {
+    name: change.name,
+    period: Period {
+      first: first.plus_years(years),
+      last: if years + 1 < count { first.plus_years(years + 1) - 1 } else { last },
+    },
+    formula: change.formula.plus_years(years),
+  })
 }

@@ -48,8 +48,85 @@ expect mistake_in(headings + "a from 2027-01-01 = b on 2027-01-01") == "no mista
 expect mistake_in(headings + "a from 2027-01-01 = bands(0: min(1, b on 2027-01-02))")
   == "line 4: it uses b on 2027-01-02, which is after its own first day"
 
+// ## Yearly lines
+
+fn lines_for(line: Str) -> List<Text> { parse(headings + line).changes.map(change => "{change}") }
+
+expect lines_for("a from 2027-03-01 to 2032-02-29 yearly until 2028 = a on  2027-02-28-2027-01-01")
+  == [
+    "a from 2027-03-01 to 2028-02-29 = a on  2027-02-28-2027-01-01",
+    "a from 2028-03-01 to 2032-02-29 = a on  2028-02-28-2027-01-01",
+  ]
+
+expect lines_for(
+  "until from 9998-12-31 yearly until 9999 = bands(on on 0000-01-01: on, carbon: on)"
+)
+  == [
+    "until from 9998-12-31 to 9999-12-30 = bands(on on 0000-01-01: on, carbon: on)",
+    "until from 9999-12-31 = bands(on on 0001-01-01: on, carbon: on)",
+  ]
+
+test "a yearly line is the same as the lines that it stands for" {
+  expect parse(headings + "a from 2027-01-01 yearly until 2028 = a on 2026-12-31") == parse(
+    headings
+      + "a from 2027-01-01 to 2027-12-31 = a on 2026-12-31\na from 2028-01-01 = a on 2027-12-31"
+  )
+}
+
+test "a yearly line that can't be written out is a mistake" {
+  (line, message) = each(
+    ("2027-04-06 yearly until 2026 = 1", "the last year is before the first day's"),
+    (
+      "2027-04-06 to 2029-04-05 yearly until 2029 = 1",
+      "the last day is before the last year begins, on 2029-04-06",
+    ),
+    ("2028-02-29 yearly until 2028 = 1", "29 February doesn't come every year"),
+    ("2028-03-01 yearly until 2028 = b on 2028-02-29", "29 February doesn't come every year"),
+    (
+      "2027-04-06 yearly until 2029 = b on 2027-04-07",
+      "it uses b on 2027-04-07, which is after its own first day",
+    ),
+    ("0027-04-06 yearly until 999 = 1", "expected a year with four digits"),
+    ("2027-04-06 yearly until 02029 = 1", "expected a year with four digits"),
+    ("2027-04-06 yearly until 2029-04-06 = 1", "expected a year with four digits"),
+    ("2027-04-06 yearly 2029 = 1", "expected `until`"),
+  )
+  expect mistake_in("{headings}a from {line}") == "line 4: {message}"
+}
+
+type Extra = Int where 0 <= it <= 9
+
+test "a yearly line's changes follow on, each with its dates a year later" (
+  first: Day,
+  extra: Extra,
+) {
+  (year, some(rest)) = "{first}".cut('-') else panic("a date has dashes")
+  start = year.to_int() else panic("that's a number")
+  until = min(start + extra, 9999)
+  text = "{headings}a from {first} yearly until {until.zero_pad(4)} = b on {first}"
+  if rest == "02-29" { return }  // The test above shows that this is refused.
+
+  changes = parse(text).changes
+  expect changes.size == until - start + 1
+  for at, change in changes {
+    date = "{(start + at).zero_pad(4)}-{rest}"
+    expect "{change.period.first}" == date and "{change.formula}" == "b on {date}"
+    expect change.period.last
+      == if changes.get(at + 1) is some(next) {
+        next.period.first - 1
+      } else {
+        calendar.end_of_time
+      }
+  }
+}
+
+// ## Damage
+
+const yearly_line =
+  "\nduty from 2028-02-28 to 2031-01-01 yearly until 2030 = duty on 2028-02-27 + 1"
+
 test "a damaged file is read or refused, without a panic" (position: u16, new_byte: u8?) {
-  var bytes = copy example.bytes
+  var bytes = concat([example, yearly_line])
   at = Int(position) % bytes.size
   if new_byte is some(byte) { bytes[at] = byte } else { bytes.truncate(at) }
   _ = mistake_in(bytes.utf8_lossy())

@@ -17,6 +17,19 @@ pub Day is Shown, FromText {
   fn read(text: Str) -> Day? { Day((try time.Date.parse(text)).day_number()) }
 }
 
+fn Day.date(self) -> time.Date { time.Date.from_day_number(Int(self)) }
+
+pub fn Day.year(self) -> Int { @date().year }
+
+pub fn Day.is_leap_day(self) -> Bool { @date().month == 2 and @date().day == 29 }
+
+// Returns the same day of the same month, in a year that has to have one.
+pub fn Day.plus_years(self, years: Int) -> Day {
+  date = @date()
+  later = time.Date.of(date.year + years, date.month, date.day) else panic("that year has this day")
+  Day(later.day_number())
+}
+
 // It includes both its first day and its last.
 pub data Period { first: Day, last: Day } where first <= last
 

@@ -193,6 +193,25 @@ fn parse_date(edit input: scan.Scanner) -> Day {
   date
 }
 
+// Returns this with each of its dates moved on by `years`, and the rest as it was written.
+pub fn Formula.plus_years(self, years: Int) -> Formula {
+  var input = scan.new(@source), moved = ""
+  while not input.is_at_end() {
+    start = input.offset()
+    _ = input.eat_until_one_of(name_letters)
+
+    // A value that's named `on` is never followed by a digit.
+    is_date = input.eat_while(name_letters) == "on" and input.skip_to_token() is some('0'..='9')
+    moved.add(input.text_since(start))
+    if is_date {
+      date = parse_date(edit input) catch _ { panic("the formula has been parsed") }
+      moved.add("{date.plus_years(years)}")
+    }
+  }
+
+  parse(moved) catch _ { panic("only its dates have changed") }
+}
+
 // ## Calculating
 
 pub type Problem =
