@@ -21,10 +21,11 @@ claim never uses Registry.commit except [publisher.publish]
 
 // Publishes dated changes to tax rates and thresholds, on the registry at $REGISTRY_URL.
 type Command is cli.Cli =
-  | preview(Proposal)  // show what an amendment would change
-  | publish(Proposal)  // publish an amendment
-  | show(Show)         // print the table
-  | history            // list the revisions
+  | preview(Proposal)            // show what an amendment would change
+  | publish(Proposal)            // publish an amendment
+  | expand(amendment: cli.File)  // print an amendment, with its yearly lines written out
+  | show(Show)                   // print the table
+  | history                      // list the revisions
 
 data Proposal {
   amendment: cli.File,
@@ -93,13 +94,17 @@ fn printable(lines: [Text]) -> Text {
 
 // Returns the lines to print.
 fn run(command: Command) -> List<Text> {
-  remote = registry.from_settings() catch e { fail Failure(:bad_input, "{e}") }
   match command {
-    :preview(proposal) => preview(remote, proposal)
-    :publish(proposal) => publish(remote, proposal)
-    :show(options) => show(remote, options)
-    :history => report.revisions(read_history(remote))
+    :preview(proposal) => preview(configured_registry(), proposal)
+    :publish(proposal) => publish(configured_registry(), proposal)
+    :expand(file) => expand(file)
+    :show(options) => show(configured_registry(), options)
+    :history => report.revisions(read_history(configured_registry()))
   }
+}
+
+fn configured_registry() -> Registry {
+  registry.from_settings() catch e { fail Failure(:bad_input, "{e}") }
 }
 
 fn read_history(remote: Registry, last: Int? = none) -> History {
@@ -131,6 +136,12 @@ fn read_taxpayers(file: cli.File?) -> List<Taxpayer> {
   named = file else return []
   text = read_input(named)
   samples.parse(text) catch e { fail Failure(:bad_input, "{named.text()}: {e}") }
+}
+
+fn expand(file: cli.File) -> List<Text> {
+  claim never uses network
+
+  report.written_out(read_amendment(file))
 }
 
 fn preview(remote: Registry, proposal: Proposal) -> List<Text> {

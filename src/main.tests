@@ -415,6 +415,85 @@ test "of three authors at once, the one who overlaps nobody and one of the other
   })
 }
 
+// ## Expanding
+
+// Runs `expand`, with no registry and no settings.
+fn expect_expanded(text: Str, expected: CommandResult) {
+  scenarios.run(main, autostart: false, () => {
+    write_file("a.txt", text)
+    expect run_command("expand a.txt") == expected
+  })
+}
+
+test "an amendment is expanded in the file's order, after its headings" {
+  text = """
+    base: 1
+    reason: Uprating
+    author: Ann Lee
+
+    # By September's index.
+    allowance from 2027-04-06 yearly until 2029 = round_up(allowance on 2027-04-05 * cpi on 2026-09-01 / cpi on 2025-09-01, 10)
+    basic_rate from 2027-04-06 = 21%
+    """
+  expect_expanded(text, printed("""
+    author: Ann Lee
+    reason: Uprating
+    base: 1
+    allowance from 2027-04-06 to 2028-04-05 = round_up(allowance on 2027-04-05 * cpi on 2026-09-01 / cpi on 2025-09-01, 10)
+    allowance from 2028-04-06 to 2029-04-05 = round_up(allowance on 2028-04-05 * cpi on 2027-09-01 / cpi on 2026-09-01, 10)
+    allowance from 2029-04-06 = round_up(allowance on 2029-04-05 * cpi on 2028-09-01 / cpi on 2027-09-01, 10)
+    basic_rate from 2027-04-06 = 21%
+    """))
+}
+
+test "expanding moves a formula's dates, and leaves the rest as it's written" {
+  text = """
+    author: Ann Lee
+    reason: Uprating
+    base: 1
+    duty from 2027-03-01 to 2029-03-01 yearly until 2029 = duty on 2027-02-28*102%  + 2027 - on
+    yearly from 2027-01-01 yearly until 2027 = on on 2027-01-01
+    """
+  expect_expanded(text, printed("""
+    author: Ann Lee
+    reason: Uprating
+    base: 1
+    duty from 2027-03-01 to 2028-02-29 = duty on 2027-02-28*102%  + 2027 - on
+    duty from 2028-03-01 to 2029-02-28 = duty on 2028-02-28*102%  + 2027 - on
+    duty from 2029-03-01 to 2029-03-01 = duty on 2029-02-28*102%  + 2027 - on
+    yearly from 2027-01-01 = on on 2027-01-01
+    """))
+}
+
+test "a line that reads a later day isn't expanded" {
+  text = """
+    author: Ann Lee
+    reason: Uprating
+    base: 1
+    relief from 2028-03-01 = allowance on 2028-02-29
+    allowance from 2027-04-06 = 12000 * cpi on 2027-04-07
+    """
+  expect_expanded(
+    text,
+    failed(2, "a.txt: line 5: it uses cpi on 2027-04-07, which is after its own first day"),
+  )
+}
+
+test "a line that defines a yearly line's days again isn't expanded" {
+  text = """
+    author: Ann Lee
+    reason: Uprating
+    base: 1
+    allowance from 2027-04-06 yearly until 2029 = allowance on 2027-04-05 + 100
+    duty from 2028-03-01 = 5
+    allowance from 2035-01-01 to 2035-12-31 = 15000
+    """
+  expect_expanded(
+    text,
+    failed(2, "a.txt: line 6: line 4 already defines allowance on some of these days"),
+  )
+}
+
 // ## Sample taxpayers
 
 const taxpayers = """
@@ -489,6 +568,7 @@ test "nothing is published if the samples can't be read" {
 test "a colleague's name can't control the terminal" {
   with_registry(() => {
     write_file("odd", amendment_text("Eve\u{1b}[2J", 0, first_budget))
+    expect run_command("expand odd").stdout.starts_with("author: Eve\u{fffd}[2J\n")
     expect run_command("publish odd").exit_code == 0
     expect run_command("history").stdout.starts_with("Revision 1, by Eve\u{fffd}[2J: Budget\n")
 

@@ -1,5 +1,6 @@
 // What the commands print. Each function returns lines.
 import unicode
+import ./amendment { Amendment }
 import ./bands { Money }
 import ./calendar { Day }
 import ./history { History, Revision }
@@ -42,6 +43,12 @@ fn revision_details(revision: Revision) -> List<Text> {
   Revision { number, fingerprint, amendment, .. } = revision
   ["Revision {number}, by {amendment.author}: {amendment.reason}", "  fingerprint {fingerprint}"]
     + amendment.changes.map(change => "  {change}")
+}
+
+// Returns the amendment as a file, with a line for each change.
+pub fn written_out(draft: Amendment) -> List<Text> {
+  ["author: {draft.author}", "reason: {draft.reason}", "base: {draft.base}"]
+    + draft.changes.map(change => "{change}")
 }
 
 // Shows what the plan changes. `verb` says what has become of it, if it has a new revision.

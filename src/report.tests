@@ -1,4 +1,3 @@
-import ./amendment { Amendment }
 import ./amounts { Amount }
 import ./fixtures { draft }
 import ./formula { Value }
