@@ -50,6 +50,17 @@ ring = [f"town{at} from 1994-01-01 to 1994-12-31 = town{at + 1}" for at in range
 ring += ["town2999 from 1994-01-01 to 1994-12-31 = 1%", "town2999 from 1993-01-01 to 1993-12-31 = town0"]
 ring += ["town0 from 1993-01-01 to 1993-12-31 = 1%"]
 
+
+def uprated(name, source, last_year, first=datetime.date(2001, 1, 1)):
+    return [f"{name} from {START} to {first - datetime.timedelta(1)} = state",
+            f"{name} from {first} yearly until {last_year} = {source} on 2000-12-31 + 1%"]
+
+
+own_day = [datetime.date(2001, 1, 1) + datetime.timedelta(at % 365) for at in range(3000)]
+neighbors = [change for at in range(3000) for change in uprated(f"town{at}", f"town{(at + 1) % 3000}", 2010, own_day[at])]
+chain = [f"link{at} from {START} = link{at + 1} on {START}" for at in range(3000)]
+chain += [f"link3000 from {START} = state"]
+
 # Each is a series of amendments.
 SHAPES = {
     "many values that are unrelated": [towns(3000)],
@@ -58,6 +69,10 @@ SHAPES = {
     "a daily value that its many users never feel": [daily + capped],
     "a value that's restated daily, and its many users": [restated, fees],
     "many values that use each other on different days": [towns(3000) + ring],
+    "many values that are uprated from each other": [state + neighbors, new_state],
+    "two values that are uprated from each other for 7,000 years":
+        [state + uprated("a", "b", 9000) + uprated("b", "a", 9000), new_state],
+    "a long chain of values that are read on one date": [state + chain, new_state],
 }
 
 # Publishing should take time in proportion to the table that it leaves, as reading that does.

@@ -1,0 +1,30 @@
+#!/usr/bin/env python3
+# Follows the README's uprating and its correction, and then corrects the first of 5,000 years.
+import pathlib
+import re
+import time
+from harness import DEMO, registry, run, write_amendment
+
+
+def allowances():
+    shown = [run("show", "--on", f"{year}-04-06") for year in (2027, 2028, 2029)]
+    return [int(re.search(r"^allowance .* (\d+) = ", table, re.MULTILINE)[1]) for table in shown]
+
+
+for name in ["opening", "backdated", "other-value", "uprating"]:
+    run("publish", DEMO / f"{name}.txt")
+assert allowances() == [12890, 13180, 13180]
+
+pathlib.Path("expanded").write_text(run("expand", DEMO / "uprating.txt"))
+assert run("publish", "expanded").endswith("Already published as revision 4.\n")
+
+run("publish", DEMO / "correction.txt")
+assert allowances() == [12940, 13180, 13180]
+
+registry.revisions.clear()
+years = ["n from 2000-01-01 to 2000-12-31 = 0", "n from 2001-01-01 yearly until 7000 = n on 2000-12-31 + 1"]
+for base, (changes, last) in enumerate([(years, 5000), (["n from 2000-12-31 to 2000-12-31 = 7"], 5007)]):
+    start = time.monotonic()
+    run("publish", write_amendment("Ann", base, changes))
+    assert f"from 7000-01-01  {last} = n on 6999-12-31 + 1" in run("show", "--on", "7000-01-01")
+    assert time.monotonic() - start < 10
