@@ -2,9 +2,11 @@
 import ./amendment { Amendment, Change }
 import ./audit
 import ./calendar { Day, Period }
+import ./formula { Name }
 import ./history { History, Revision }
 import ./recalculate
 import ./tables { Piece, Table }
+import ./timeline { Timeline }
 
 pub type Plan = publish(Revision) | already_published(Revision) | changes_nothing
 
@@ -130,10 +132,16 @@ pub fn plan(published: History, amendment: Amendment) -> Plan {
 fn find_overlaps(amendment: Amendment, unseen: [Revision]) -> List<Overlap> {
   claim result.is_empty() == every revision in unseen { not overlap(amendment, revision.amendment) }
 
+  // A few yearly lines can stand for thousands of changes, so not every pair is compared.
+  our_days = days_defined(amendment.changes)
   var overlaps = List<Overlap>()
   for revision in unseen {
+    suspects = revision.amendment.changes.filter(theirs => touches(our_days, theirs))
+    if suspects.is_empty() { continue }
+
+    by_name = suspects.group_by(theirs => theirs.name)
     for ours in amendment.changes {
-      for theirs in revision.amendment.changes {
+      for theirs in by_name.get(ours.name) else continue {
         period = shared_days(ours, theirs) else continue
         author = revision.amendment.author
         overlaps.push(Overlap { ours, theirs, revision: revision.number, author, period })
@@ -142,6 +150,27 @@ fn find_overlaps(amendment: Amendment, unseen: [Revision]) -> List<Overlap> {
   }
 
   overlaps
+}
+
+type DaysDefined = Map<Name, Timeline<Bool>>
+
+fn days_defined(changes: [Change]) -> DaysDefined {
+  claim every change in changes {
+    every day: Day {
+      if change.period.has(day) { result.get(change.name) is some(days) and days.covers(day) }
+    }
+  }
+
+  var defined = DaysDefined()
+  for change in changes {
+    defined.get_or_insert(change.name, Timeline.empty()).splice(change.period, true)
+  }
+
+  defined
+}
+
+fn touches(defined: DaysDefined, change: Change) -> Bool {
+  defined.get(change.name) is some(days) and days.covers_any(change.period)
 }
 
 fn shared_days(ours: Change, theirs: Change) -> Period? {

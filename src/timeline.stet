@@ -71,6 +71,15 @@ pub fn Timeline.covers_all(self, period: Period) -> Bool {
   false
 }
 
+// Whether some day of `period` is covered.
+pub fn Timeline.covers_any(self, period: Period) -> Bool {
+  claim every day: Day {
+    if period.has(day) and @covers(day) { result }
+  }
+
+  @on(period.first) is not none or @steady_until(period.first) < period.last
+}
+
 // Returns the spans that share a day with `period`, uncut.
 pub fn Timeline.during(self, period: Period) -> [Span<T>] {
   @spans[@count_before(period.first)..@count_begun(period.last)]

@@ -17,8 +17,8 @@ def cpu_seconds(*arguments):
     return after.ru_utime + after.ru_stime - before.ru_utime - before.ru_stime
 
 
-def publish(changes):
-    return cpu_seconds("publish", write_amendment("Ann", len(registry.revisions), changes))
+def publish(changes, base):
+    return cpu_seconds("publish", write_amendment("Ann", base, changes))
 
 
 def ten_rates(name, days=range(1, 11_000)):
@@ -75,11 +75,18 @@ SHAPES = {
     "a long chain of values that are read on one date": [state + chain, new_state],
 }
 
+# These are all on base 0, so each is searched for overlaps with those before it.
+REBASED = {
+    "yearly lines that are rebased over others":
+        [[f"duty{at} from {first}-01-01 to {first + 3999}-12-31 yearly until {first + 3999} = 1" for at in range(25)]
+         for first in (2000, 6000)],
+}
+
 # Publishing should take time in proportion to the table that it leaves, as reading that does.
 too_slow = []
-for shape, amendments in SHAPES.items():
+for shape, amendments in (SHAPES | REBASED).items():
     registry.revisions.clear()
-    seconds = max(publish(changes) for changes in amendments)
+    seconds = max(publish(changes, 0 if shape in REBASED else at) for at, changes in enumerate(amendments))
     reading = cpu_seconds("show")
     print(f"{seconds:6.2f} s to publish, and {reading:5.2f} s to read: {shape}")
     if seconds > 20 * reading + 1:  # The extra second is for staging, which is a call for each value.
