@@ -132,20 +132,47 @@ pub fn plan(published: History, amendment: Amendment) -> Plan {
 fn find_overlaps(amendment: Amendment, unseen: [Revision]) -> List<Overlap> {
   claim result.is_empty() == every revision in unseen { not overlap(amendment, revision.amendment) }
 
-  // A few yearly lines can stand for thousands of changes, so not every pair is compared.
   our_days = days_defined(amendment.changes)
   var overlaps = List<Overlap>()
   for revision in unseen {
-    suspects = revision.amendment.changes.filter(theirs => touches(our_days, theirs))
-    if suspects.is_empty() { continue }
+    overlaps.append(overlaps_with(amendment, our_days, revision))
+  }
 
-    by_name = suspects.group_by(theirs => theirs.name)
-    for ours in amendment.changes {
-      for theirs in by_name.get(ours.name) else continue {
-        period = shared_days(ours, theirs) else continue
-        author = revision.amendment.author
-        overlaps.push(Overlap { ours, theirs, revision: revision.number, author, period })
-      }
+  overlaps
+}
+
+// A few yearly lines can stand for thousands of changes, so this doesn't compare every pair.
+fn overlaps_with(amendment: Amendment, our_days: DaysDefined, revision: Revision) -> List<Overlap> {
+  proved require has_days_of(our_days, amendment.changes)
+  claim result.is_empty() == not overlap(amendment, revision.amendment)
+
+  suspects = revision.amendment.changes.filter(theirs => touches(our_days, theirs))
+  prove every theirs in revision.amendment.changes {
+    every ours in amendment.changes {
+      if collide(ours, theirs) { suspects.has(theirs) }
+    }
+  }
+
+  if suspects.is_empty() { return [] }
+
+  by_name = suspects.group_by(theirs => theirs.name)
+  var overlaps = List<Overlap>()
+  for at, ours in amendment.changes {
+    invariant overlaps.is_empty() == every done in amendment.changes[..at] {
+      every theirs in suspects { not collide(done, theirs) }
+    }
+
+    same_name = by_name.get(ours.name) else continue
+    prove every theirs in suspects { theirs.name != ours.name or same_name.has(theirs) }
+    prove every theirs in same_name { suspects.has(theirs) }
+    spec was_empty = overlaps.is_empty()
+    for index, theirs in same_name {
+      invariant overlaps.is_empty()
+        == (was_empty and every done in same_name[..index] { not collide(ours, done) })
+
+      period = shared_days(ours, theirs) else continue
+      author = revision.amendment.author
+      overlaps.push(Overlap { ours, theirs, revision: revision.number, author, period })
     }
   }
 
@@ -154,12 +181,16 @@ fn find_overlaps(amendment: Amendment, unseen: [Revision]) -> List<Overlap> {
 
 type DaysDefined = Map<Name, Timeline<Bool>>
 
-fn days_defined(changes: [Change]) -> DaysDefined {
-  claim every change in changes {
+spec fn has_days_of(defined: DaysDefined, changes: [Change]) -> Bool {
+  every change in changes {
     every day: Day {
-      if change.period.has(day) { result.get(change.name) is some(days) and days.covers(day) }
+      if change.period.has(day) { defined.get(change.name) is some(days) and days.covers(day) }
     }
   }
+}
+
+fn days_defined(changes: [Change]) -> DaysDefined {
+  claim has_days_of(result, changes)
 
   var defined = DaysDefined()
   for change in changes {

@@ -26,15 +26,42 @@ pub fn Results.of(current: Table) -> Results {
   claim result.are_of(current)
 
   var timelines = Map<Name, Timeline<Value>>()
-  for name, entries in current.timelines { timelines[name] = values_in(entries) }
+  for name, entries in current.timelines {
+    invariant every other: Name {
+      if current.timelines.get(other) is some(source) and not _rest.has(other) {
+        timelines.get(other) is some(line) and has_values_in(line, source)
+      } else {
+        not timelines.has(other)
+      }
+    }
+
+    timelines[name] = values_in(entries)
+  }
+
   Results { timelines }
 }
 
+spec fn has_values_in(line: Timeline<Value>, entries: Timeline<Entry>) -> Bool {
+  every day: Day { line.on(day) == value_in(entries.on(day)) }
+}
+
 fn values_in(entries: Timeline<Entry>) -> Timeline<Value> {
-  claim every day: Day { result.on(day) == value_in(entries.on(day)) }
+  claim has_values_in(result, entries)
 
   var line = Timeline<Value>.empty()
-  for span in entries.spans { add_or_extend(edit line, span.period, span.item.value) }
+  for at, span in entries.spans {
+    invariant every day: Day {
+      line.on(day)
+        == if entries.spans[..at].any(done => done.period.has(day)) {
+          value_in(entries.on(day))
+        } else {
+          none
+        }
+    }
+
+    add_or_extend(edit line, span.period, span.item.value)
+  }
+
   line
 }
 
