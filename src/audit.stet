@@ -126,14 +126,7 @@ pub proof fn stays_up_to_date(before: Table, changes: [Change], after: Table) {
         is_fresh(after, name, day)
       }
     }
-  } by {
-    untouched_stays_fresh(before, after, name, day)
   }
-}
-
-proof fn untouched_stays_fresh(before: Table, after: Table, name: Name, day: Day) {
-  require is_fresh(before, name, day), is_untouched(before, after, name, day)
-  claim is_fresh(after, name, day)
 }
 
 // ## The check

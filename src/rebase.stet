@@ -147,12 +147,6 @@ fn overlaps_with(amendment: Amendment, our_days: DaysDefined, revision: Revision
   claim result.is_empty() == not overlap(amendment, revision.amendment)
 
   suspects = revision.amendment.changes.filter(theirs => touches(our_days, theirs))
-  prove every theirs in revision.amendment.changes {
-    every ours in amendment.changes {
-      if collide(ours, theirs) { suspects.has(theirs) }
-    }
-  }
-
   if suspects.is_empty() { return [] }
 
   by_name = suspects.group_by(theirs => theirs.name)

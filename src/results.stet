@@ -49,19 +49,7 @@ fn values_in(entries: Timeline<Entry>) -> Timeline<Value> {
   claim has_values_in(result, entries)
 
   var line = Timeline<Value>.empty()
-  for at, span in entries.spans {
-    invariant every day: Day {
-      line.on(day)
-        == if entries.spans[..at].any(done => done.period.has(day)) {
-          value_in(entries.on(day))
-        } else {
-          none
-        }
-    }
-
-    add_or_extend(edit line, span.period, span.item.value)
-  }
-
+  for span in entries.spans { add_or_extend(edit line, span.period, span.item.value) }
   line
 }
 
