@@ -41,6 +41,40 @@ The samples are a CSV file with the columns `name`, `tax` (which names a set of 
 - A formula has numbers, percentages, other values, `+ - * /`, brackets, `min(a, b)` and `max(a, b)`. `round(a, step)`, `round_up` and `round_down` give a multiple of the step.
 - `bands(threshold: rate, …)` charges each rate from its threshold up to the next. Income below the first is free of tax.
 
+## Uprating
+Wherever a formula may use a value, it may use `NAME on DATE`, which is that value's result on that day. The date can't be after the line's first day. A `yearly` line stands for a line for each year, up to and including the one after `until`. Each has its first day and its formula's dates a year later than the one before, so none of those may be 29 February. The last ends on the `to` date, if there is one.
+
+demo/uprating.txt follows on from the commands above, and has:
+
+    cpi from 2025-09-01 to 2026-08-31 = 100
+    cpi from 2026-09-01 to 2027-08-31 = 103.1
+    cpi from 2027-09-01 = 105.4
+    allowance from 2027-04-06 yearly until 2029 = round_up(allowance on 2027-04-05 * cpi on 2026-09-01 / cpi on 2025-09-01, 10)
+
+`tmp/taxtable expand demo/uprating.txt` needs no registry. It prints the amendment as it would be published, so you can check it or edit a year:
+
+    …
+    allowance from 2027-04-06 to 2028-04-05 = round_up(allowance on 2027-04-05 * cpi on 2026-09-01 / cpi on 2025-09-01, 10)
+    allowance from 2028-04-06 to 2029-04-05 = round_up(allowance on 2028-04-05 * cpi on 2027-09-01 / cpi on 2026-09-01, 10)
+    allowance from 2029-04-06 = round_up(allowance on 2029-04-05 * cpi on 2028-09-01 / cpi on 2027-09-01, 10)
+
+Publish it, and then demo/correction.txt, whose only change is `cpi from 2026-09-01 to 2026-09-30 = 103.4`:
+
+    tmp/taxtable publish demo/uprating.txt
+    tmp/taxtable publish demo/correction.txt
+
+The correction flows on in the same revision, through any number of years, but not into one that's a plain number. Its report has each of them, and then the thresholds and bands that follow:
+
+    allowance from 2027-04-06 to 2028-04-05
+      was 12890 = round_up(allowance on 2027-04-05 * cpi on 2026-09-01 / cpi on 2025-09-01, 10)
+      now 12930 = round_up(allowance on 2027-04-05 * cpi on 2026-09-01 / cpi on 2025-09-01, 10)
+    allowance from 2028-04-06 to 2029-04-05
+      was 13180 = round_up(allowance on 2028-04-05 * cpi on 2027-09-01 / cpi on 2026-09-01, 10)
+      now 13190 = round_up(allowance on 2028-04-05 * cpi on 2027-09-01 / cpi on 2026-09-01, 10)
+    …
+
+If a later year would break a rule, the whole amendment is refused. Reading a value isn't changing it, so a correction and an uprating don't overlap.
+
 ## Exit codes
 | Code | Meaning |
 |-|-|
@@ -65,7 +99,7 @@ The samples are a CSV file with the columns `name`, `tax` (which names a set of 
 - It only "changes nothing" if it overlaps nothing, and the latest table already has each of its formulas on all of their days.
 
 **Publishing**
-- A commit is only sent after each of that revision's parts has been staged. The parts, joined in order, are its pieces, and the commit has its fingerprint, its amendment and the number of parts. The calls' addresses are only tested. `preview` never stages or commits.
+- A commit is only sent after each of that revision's parts has been staged. The parts, joined in order, are its pieces, and the commit has its fingerprint, its amendment and the number of parts. The calls' addresses are only tested. `preview` never stages or commits, and `expand` never uses the network.
 - Publishing only reports a new revision if its commit was answered with 201, or it was read back. If it reports neither that nor a doubt, then each commit that it sent is known to have had no effect, or lost its number to another revision. Turning that into an exit code is only tested.
 
 **Reading back**
@@ -79,16 +113,16 @@ The samples are a CSV file with the columns `name`, `tax` (which names a set of 
 ### Checked at run time
 Working out an amendment's pieces isn't proved. Instead, the table that they come to is checked before anything is staged or previewed, by src/audit.stet. It's proved that a table only passes if:
 - each change's formula is in force on all of its days, and no other definition has changed;
-- nothing at all has changed on a day that the amendment doesn't name;
-- each result that's new, or has an input that changed, is what its formula comes to from that day's values. So a table with no result out of date never gets one.
+- a result has only changed where a change defines it, or where a result that it reads has changed, and nothing has before the amendment's first day;
+- each result that's new, or reads one that changed, is what its formula comes to from that same table, earlier dates included. So a table with no result out of date never gets one, in any year.
 
-The check uses the program's own calculation of a formula. That it never stops a good amendment is only tested.
+The check uses the program's own reading and calculation of a formula. That it never stops a good amendment is only tested.
 
 Each revision that's read is checked against its fingerprint. To notice a registry that has dropped its latest revisions or rewritten their fingerprints too, keep the last fingerprint that `history` printed.
 
 ### Only tested
 - That an amendment is accepted or refused as it should be, circles included, and that its pieces don't overlap or repeat what's there. Long histories on old bases are compared with a slow model, in src/model.tests.
 - What a formula comes to, which test/formulas.py compares with Python's fractions.
-- Reading the files, and what's printed. That includes a review's list of what the new base passes over.
-- That publishing takes time in proportion to the table, which test/many_dates.py tries on four shapes of table.
+- Reading the files, and what's printed. That includes writing out yearly lines, refusing a date that's after its line's first day, and a review's list of what the new base passes over.
+- That publishing takes time in proportion to the table, which test/many_dates.py tries on ten shapes of table.
 - That a publication happens once and whole, with lost replies, damaged parts, kills and authors racing. That also relies on the registry keeping to its protocol.

@@ -19,7 +19,7 @@ pathlib.Path("expanded").write_text(run("expand", DEMO / "uprating.txt"))
 assert run("publish", "expanded").endswith("Already published as revision 4.\n")
 
 run("publish", DEMO / "correction.txt")
-assert allowances() == [12940, 13180, 13180]
+assert allowances() == [12930, 13190, 13190]
 
 registry.revisions.clear()
 years = ["n from 2000-01-01 to 2000-12-31 = 0", "n from 2001-01-01 yearly until 7000 = n on 2000-12-31 + 1"]
