@@ -124,5 +124,5 @@ Each revision that's read is checked against its fingerprint. To notice a regist
 - That an amendment is accepted or refused as it should be, circles included, and that its pieces don't overlap or repeat what's there. Long histories on old bases are compared with a slow model, in src/model.tests.
 - What a formula comes to, which test/formulas.py compares with Python's fractions.
 - Reading the files, and what's printed. That includes writing out yearly lines, refusing a date that's after its line's first day, and a review's list of what the new base passes over.
-- That publishing takes time in proportion to the table, which test/many_dates.py tries on ten shapes of table.
+- That publishing takes time in proportion to the table, which test/many_dates.py tries on eleven shapes of table.
 - That a publication happens once and whole, with lost replies, damaged parts, kills and authors racing. That also relies on the registry keeping to its protocol.

@@ -99,8 +99,14 @@ pub fn Timeline.splice<T: Copy + Owned>(edit self, period: Period, take item: T)
   if period.first > calendar.start_of_time { @cut_after(period.first - 1) }
   @cut_after(period.last)
   start = @count_before(period.first)
-  @spans.remove_range(start, @count_begun(period.last))
-  @spans.insert(start, Span { period, item })
+  end = @count_begun(period.last)
+  if end == start + 1 {
+    // A correction replaces each later span in turn, so this mustn't move all those after it.
+    @spans[start] = Span { period, item }
+  } else {
+    @spans.remove_range(start, end)
+    @spans.insert(start, Span { period, item })
+  }
 }
 
 // If one span has both `day` and the day after it, this makes it two spans.

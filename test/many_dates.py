@@ -92,3 +92,13 @@ for shape, amendments in (SHAPES | REBASED).items():
     if seconds > 20 * reading + 1:  # The extra second is for staging, which is a call for each value.
         too_slow.append(shape)
 assert not too_slow, too_slow
+
+# A correction replaces every later span, and reading lays those over again. So this one is compared
+# with the first publication, and not with reading.
+registry.revisions.clear()
+days = [START + datetime.timedelta(count) for count in range(80_000)]
+accrued = [f"accrued from {START} to {START} = state"]
+accrued += [f"accrued from {day} to {day} = accrued on {before} + 1" for before, day in zip(days, days[1:])]
+first, corrected = publish(state + accrued, 0), publish(new_state, 1)
+print(f"{first:6.2f} s to publish, and {corrected:5.2f} s to correct: a value that accrues daily")
+assert corrected < 10 * first + 1
