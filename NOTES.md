@@ -1,7 +1,7 @@
 # Notes
 
 ## Open questions about the spec
-1. **Should `expand` keep a tab?** It writes each change as `history` does, so a tab or another control character comes out as `�`. Its output then isn't the same amendment, and a formula with one has to be mended before it can be published. The alternative is to print tabs as they are, in `expand` alone.
+1. **Should a `to next` line replace a colleague's change that its author hasn't seen?** The ticket says that the line is rebased where a colleague has changed that value since its base. But if they defined the line's first day, or restated the formula on a later day that it runs through, that would break rule 5 below, and SPEC.md. So just those cases stop for review, as the ordinary line would. The alternative is to exempt `to next` lines from rule 5.
 
 ## Rules that must always hold
 1. Each value has exactly one definition on every covered day.
@@ -11,6 +11,7 @@
 5. Nobody overwrites a change that they haven't seen: an overlap stops for review.
 6. An amendment is published whole or not at all, and never twice.
 7. What was published earlier can always be read back unchanged.
+8. A `to next` line never replaces a change that's scheduled to begin after its first day.
 
 ## Other rules that a user would notice
 - A formula is calculated exactly, and its result is rounded once to six places, with ties going away from 0. Other formulas use that rounded result. Numbers go up to about 9 trillion, and brackets 499 deep.
@@ -18,16 +19,18 @@
 - A formula's inputs have to be defined on all of its days, but `NAME on DATE` only has to be a number on that date. It's a circle, and refused, only where a value's result on some day needs that same result.
 - In a formula, only what follows `on` is a date. So `2027-04-06` alone is a subtraction, which a yearly line leaves as it is, and `cpi on 2027-04-06-1` takes 1 from that day's result.
 - A yearly line can't begin on 29 February or have that in its formula, even if it stands for just one line. Its `to` date may be one.
+- For `to next`, formulas are compared letter for letter, so `20%` to `0.2` is a change. A yearly line whose formula has no date is one change, not one each year.
 - The thresholds in a set of bands ascend strictly, and none is below 0. Rates may fall as well as rise, and are between 0% and 100%.
 - A value covers every day from its first to its last. An amendment may extend that at either end, but not leave a gap, and there's no repeal.
 - One amendment can't define a value twice on the same day. Its changes are judged together, in any order.
 - Only this program publishes, so revisions are trusted, and reading a table calculates nothing again. A wrong result would be shown and used until an amendment defined that value or changed a result that it reads. A revision that can't be read or leaves a gap would stop every later table.
 - Two changes overlap if they define the same value on the same day, even if they say the same thing or have the same author. Reading or recalculating a value isn't defining it, so such changes are rebased, and stop for review only if they break a rule together.
+- If an amendment breaks a rule in the latest table, it stops for review only if it fits its own base, with its `to next` ends found in that base's table. Otherwise it's refused.
 - A base is only a number, since a registry never loses a revision.
 - An amendment that changes nothing isn't published, so restating a value doesn't stop a colleague from changing it.
 - An amendment doesn't mark its end, so a file that's cut short is published as it stands.
-- An amendment counts as already published if a revision has the same author, reason, base and changes.
+- An amendment counts as already published if a revision has the same author, reason, base and changes. Its `to next` lines may have the ends from the table that the revision went onto, or from the latest, so a file that's run again is recognized whatever has changed since.
 - The author is whatever the file says. Only the registry's token controls who may publish.
 - A sample's tax is on the whole income, isn't shared out by a period's length, and is rounded to the nearest cent, with half going up. A sample that names no set of bands is marked so, and doesn't stop a publication. One whose `tax` isn't spelled as a name, such as `Income Tax`, makes the file wrong, and so does stop it.
 - An amendment with several faults is refused for just one of them, which needn't be on the earliest day.
-- Tabs and other control characters in a formula, an author or a reason are published as written, and printed as `�`.
+- Tabs and other control characters in a formula, an author or a reason are published as written, and printed as `�`. Only `expand` prints tabs as they are.
