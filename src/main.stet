@@ -81,7 +81,7 @@ fn main() -> u8 {
       return failure.trouble.exit_code
     }
 
-    Console.print(printable(lines))
+    Console.print(if command is :expand(_) { printable_with_tabs(lines) } else { printable(lines) })
   }
 
   0
@@ -90,6 +90,13 @@ fn main() -> u8 {
 // Other people wrote some of the text, so it mustn't control the terminal or fake a line.
 fn printable(lines: [Text]) -> Text {
   lines.map(line => printf.replace_control_chars(line)).join("\n")
+}
+
+// An expanded amendment has to keep its tabs, or it wouldn't be the same amendment.
+fn printable_with_tabs(lines: [Text]) -> Text {
+  lines
+    .map(line => line.split('\t').map(part => printf.replace_control_chars(part)).join("\t"))
+    .join("\n")
 }
 
 // Returns the lines to print.

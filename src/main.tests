@@ -618,6 +618,22 @@ test "a line that defines a yearly line's days again isn't expanded" {
   )
 }
 
+test "expanding keeps tabs" {
+  text = """
+    author: Ann Lee
+    reason: Budget\t2027
+    base: 1
+    allowance from 2027-04-06 yearly until 2028 = allowance on 2027-04-05\t+ 500
+    """
+  expect_expanded(text, printed("""
+    author: Ann Lee
+    reason: Budget\t2027
+    base: 1
+    allowance from 2027-04-06 to 2028-04-05 = allowance on 2027-04-05\t+ 500
+    allowance from 2028-04-06 = allowance on 2028-04-05\t+ 500
+    """))
+}
+
 // ## Sample taxpayers
 
 const taxpayers = """
@@ -698,5 +714,14 @@ test "a colleague's name can't control the terminal" {
 
     write("Bob", 0, first_budget)
     expect run_command("publish Bob").stderr.contains("changed by Eve\u{fffd}[2J, in revision 1\n")
+  })
+}
+
+test "only expand prints a tab, and it prints no other control character" {
+  with_registry(() => {
+    write_file("odd", amendment_text("Eve\t\t\u{1b}\t\rLee", 0, first_budget))
+    expect run_command("expand odd").stdout.starts_with("author: Eve\t\t\u{fffd}\t\u{fffd}Lee\n")
+    expect run_command("publish odd").exit_code == 0
+    expect run_command("history").stdout.starts_with("Revision 1, by Eve{"\u{fffd}".repeat(5)}Lee:")
   })
 }
