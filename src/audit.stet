@@ -9,14 +9,10 @@ import ./timeline { Timeline }
 
 // ## The rules
 
-spec fn formula_on(current: Table, name: Name, day: Day) -> Formula? {
-  if current.on(name, day) is some(entry) { entry.formula } else { none }
-}
-
 // The change's formula is in force on all of its days.
 pub spec fn is_in_force(change: Change, current: Table) -> Bool {
   every day: Day {
-    if change.period.has(day) { formula_on(current, change.name, day) == change.formula }
+    if change.period.has(day) { current.formula_on(change.name, day) == change.formula }
   }
 }
 
@@ -24,7 +20,7 @@ pub spec fn is_in_force(change: Change, current: Table) -> Bool {
 // days before the first that a change names.
 spec fn is_kept(before: Table, changes: [Change], after: Table, name: Name, day: Day) -> Bool {
   (changes.any(change => change.defines(name, day))
-      or formula_on(after, name, day) == formula_on(before, name, day))
+      or after.formula_on(name, day) == before.formula_on(name, day))
     and (changes.any(change => change.period.first <= day)
       or after.on(name, day) == before.on(name, day))
 }

@@ -71,6 +71,22 @@ pub fn Table.cut(self, name: Name, period: Period) -> List<Period> {
   }
 }
 
+pub spec fn Table.formula_on(self, name: Name, day: Day) -> Formula? {
+  if @on(name, day) is some(entry) { entry.formula } else { none }
+}
+
+// Returns `period` for as long as the value keeps its formula, whatever that comes to, or for as
+// long as it has none.
+pub fn Table.until_redefined(self, name: Name, period: Period) -> Period {
+  formula = @on(name, period.first)?.formula
+  var part = @first_part(name, period)
+  while period.after(part) is some(rest) and @on(name, rest.first)?.formula == formula {
+    part = Period { first: period.first, last: @first_part(name, rest).last }
+  }
+
+  part
+}
+
 pub spec fn Piece.defines(self, name: Name, day: Day) -> Bool { @name == name and @period.has(day) }
 
 // A value's entry on a day, once `pieces` are laid in order over the entry `beneath`.

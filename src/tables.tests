@@ -37,3 +37,26 @@ test "a period is cut at the edges of a value's spans, and nowhere else" {
   spring = period("2026-03-01", "2026-05-31")
   expect current.cut(each("rate", "other", "unknown"), spring) == [spring]
 }
+
+test "a value is redefined where its formula is spelled another way, begins or ends" {
+  var recalculated = piece("rate", period("2027-01-01", "2027-12-31"), "20%")
+  recalculated.entry.value = :amount(fixtures.amount("0.3"))
+  current = Table.empty().with_pieces([
+    piece("rate", period("2026-01-01", "2026-12-31"), "20%"),
+    recalculated,
+    piece("rate", period("2028-01-01", "2028-01-01"), "0.2"),
+  ])
+
+  expected = each(
+    period("0000-01-01", "2025-12-31"),
+    period("2026-01-01", "2027-12-31"),
+    period("2027-12-31", "2027-12-31"),
+    period("2028-01-01", "2028-01-01"),
+    period("2028-01-02"),
+    period("9999-12-31"),
+  )
+  expect current.until_redefined("rate", period("{expected.first}")) == expected
+
+  year = period("2026-06-01", "2027-05-31")
+  expect current.until_redefined(each("rate", "unknown"), year) == year
+}
