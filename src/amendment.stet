@@ -23,6 +23,32 @@ pub data Amendment { author: Text, reason: Text, base: Size, changes: List<Chang
 
 pub Amendment is Json
 
+// An amendment as its author wrote it. It takes a table to say where its `to next` lines end.
+pub data Draft { author: Text, reason: Text, base: Size, lines: List<Line> }
+
+pub fn Draft.has_to_next(self) -> Bool { @lines.any(line => line.days is :to_next(_)) }
+
+pub data Line { name: Name, days: Days, formula: Formula }
+
+pub type Days = fixed(Period) | to_next(first: Day)
+
+// Returns the days that a line defines whatever table it goes onto.
+pub fn Days.certain(self) -> Period {
+  match self {
+    :fixed(period) => period
+    :to_next(first) => Period { first, last: first }
+  }
+}
+
+pub Line is Shown {
+  fn text(self) -> Text {
+    match @days {
+      :fixed(period) => "{@name} {period} = {@formula}"
+      :to_next(first) => "{@name} from {first} to next = {@formula}"
+    }
+  }
+}
+
 pub type Mistake = on_line(Int, Text) | missing(Text)
 
 pub Mistake is Shown {
@@ -34,48 +60,49 @@ pub Mistake is Shown {
   }
 }
 
-// What has been read so far. `lines` says which line defines each value on each day.
-type Draft {
+// What has been read so far. `line_numbers` says which line defines each value on each day.
+type Reader {
   author: Text? = none,
   reason: Text? = none,
   base: Size? = none,
-  changes: List<Change> = [],
-  lines: Map<Name, Timeline<Int>> = Map(),
+  lines: List<Line> = [],
+  line_numbers: Map<Name, Timeline<Int>> = Map(),
 }
 
-pub fn parse(text: Str) -> Amendment {
-  var draft = Draft {}
+pub fn parse(text: Str) -> Draft {
+  var reader = Reader {}
   for index, line in text.trim_prefix("\u{feff}").lines() {
     if line.is_blank() or line.trim().starts_with("#") { continue }
-    draft.add_line(index + 1, line) catch e { fail Mistake.on_line(index + 1, e.message) }
+    reader.add_line(index + 1, line) catch e { fail Mistake.on_line(index + 1, e.message) }
   }
 
-  if draft.changes.is_empty() { fail Mistake.missing("changes") }
+  if reader.lines.is_empty() { fail Mistake.missing("changes") }
 
-  Amendment {
-    author: draft.author else fail Mistake.missing("author"),
-    reason: draft.reason else fail Mistake.missing("reason"),
-    base: draft.base else fail Mistake.missing("base"),
-    changes: draft.changes,
+  Draft {
+    author: reader.author else fail Mistake.missing("author"),
+    reason: reader.reason else fail Mistake.missing("reason"),
+    base: reader.base else fail Mistake.missing("base"),
+    lines: reader.lines,
   }
 }
 
-fn Draft.add_line(edit self, number: Int, line: Str) {
+fn Reader.add_line(edit self, number: Int, line: Str) {
   var input = scan.new(line)
   name = formula.parse_name(edit input)
   if input.eat_token(":") { return @add_heading(name, input) }
 
-  (change, until) = parse_change(name, edit input)
-  edit lines = @lines.get_or_insert(name, Timeline.empty())
-  if lines.during(change.period).first() is some(earlier) {
+  (parsed, until) = parse_line(name, edit input)
+  period = parsed.days.certain()
+  edit numbers = @line_numbers.get_or_insert(name, Timeline.empty())
+  if numbers.during(period).first() is some(earlier) {
     fail input.error("line {earlier.item} already defines {name} on some of these days")
   }
 
-  lines.splice(change.period, number)
-  if until is some(year) { @changes.append(each_year(change, year)) } else { @changes.push(change) }
+  numbers.splice(period, number)
+  if until is some(year) { @lines.append(each_year(parsed, year)) } else { @lines.push(parsed) }
 }
 
-fn Draft.add_heading(edit self, heading: Str, input: scan.Scanner) {
+fn Reader.add_heading(edit self, heading: Str, input: scan.Scanner) {
   text = input.rest.trim()
   if text.is_empty() { fail input.error("the {heading} is blank") }
 
@@ -93,28 +120,35 @@ fn Draft.add_heading(edit self, heading: Str, input: scan.Scanner) {
 const date_letters = ascii_set("0123456789-")
 const word_letters = ascii_set("abcdefghijklmnopqrstuvwxyz")
 
-// Returns the line as one change, and the last year if it's a yearly line.
-fn parse_change(name: Name, edit input: scan.Scanner) -> (Change, Int?) {
-  input.expect_token("from")
-  first = parse_day(edit input)
-  last = if input.eat_token("to") { parse_day(edit input) } else { calendar.end_of_time }
-  if last < first { fail input.error("the last day is before the first") }
-
+// Returns the line, and its last year if it's a yearly line.
+fn parse_line(name: Name, edit input: scan.Scanner) -> (Line, Int?) {
+  days = parse_days(edit input)
   until = if input.eat_keyword("yearly", word_letters) { parse_until(edit input) } else { none }
   input.expect_token("=")
   definition = formula.parse(input.rest)
   for used in definition.inputs() {
-    if used.date is some(date) and date > first {
+    if used.date is some(date) and date > days.certain().first {
       fail input.error("it uses {used}, which is after its own first day")
     }
   }
 
-  change = Change { name, period: Period { first, last }, formula: definition }
-  if until is some(year) and yearly_mistake(change, year) is some(message) {
+  line = Line { name, days, formula: definition }
+  if until is some(year) and yearly_mistake(line, year) is some(message) {
     fail input.error(message)
   }
 
-  (change, until)
+  (line, until)
+}
+
+fn parse_days(edit input: scan.Scanner) -> Days {
+  input.expect_token("from")
+  first = parse_day(edit input)
+  has_end = input.eat_keyword("to", word_letters)
+  if has_end and input.eat_keyword("next", word_letters) { return :to_next(first) }
+
+  last = if has_end { parse_day(edit input) } else { calendar.end_of_time }
+  if last < first { fail input.error("the last day is before the first") }
+  :fixed(Period { first, last })
 }
 
 fn parse_day(edit input: scan.Scanner) -> Day {
@@ -132,11 +166,11 @@ fn parse_until(edit input: scan.Scanner) -> Int {
   fail input.error("expected a year with four digits")
 }
 
-// Returns why the change can't be repeated up to the year `until`, or none if it can.
-fn yearly_mistake(change: Change, until: Int) -> Text? {
-  Period { first, last } = change.period
+// Returns why the line can't be repeated up to the year `until`, or none if it can.
+fn yearly_mistake(line: Line, until: Int) -> Text? {
+  :fixed(Period { first, last }) = line.days else return "a `to next` line can't be yearly"
   if until < first.year() { return "the last year is before the first day's" }
-  if first.is_leap_day() or change.formula.inputs().any(used => used.date?.is_leap_day() == true) {
+  if first.is_leap_day() or line.formula.inputs().any(used => used.date?.is_leap_day() == true) {
     return "29 February doesn't come every year"
   }
 
@@ -148,16 +182,16 @@ fn yearly_mistake(change: Change, until: Int) -> Text? {
   }
 }
 
-// Returns the changes that a yearly line stands for, which share out its period.
-fn each_year(change: Change, until: Int) -> List<Change> {
-  Period { first, last } = change.period
+// Returns the lines that a yearly line stands for, which share out its period.
+fn each_year(line: Line, until: Int) -> List<Line> {
+  Period { first, last } = line.days.certain()
   count = until - first.year() + 1
-  List.filled_by(count, years => Change {
-    name: change.name,
-    period: Period {
+  List.filled_by(count, years => Line {
+    name: line.name,
+    days: :fixed(Period {
       first: first.plus_years(years),
       last: if years + 1 < count { first.plus_years(years + 1) - 1 } else { last },
-    },
-    formula: change.formula.plus_years(years),
+    }),
+    formula: line.formula.plus_years(years),
   })
 }

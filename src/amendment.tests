@@ -1,3 +1,6 @@
+import ./next_change
+import ./tables { Table }
+
 const headings = "author: Ann Lee\nreason: Budget: item #4\nbase: 3\n"
 
 const example = """
@@ -14,7 +17,7 @@ test "an amendment is read" {
   amendment = parse(each(example, "\u{feff}" + example.replace("\n", "\r\n")))
   expect amendment.author == "Ann Lee" and amendment.reason == "Budget: item #4"
   expect amendment.base == 3
-  expect amendment.changes.map(change => "{change}") == [
+  expect amendment.lines.map(line => "{line}") == [
     "allowance from 2026-04-06 to 2027-04-05 = 12570",
     "allowance from 2027-04-06 = round(13000 * 1.5%, 10)",
   ]
@@ -50,7 +53,7 @@ expect mistake_in(headings + "a from 2027-01-01 = bands(0: min(1, b on 2027-01-0
 
 // ## Yearly lines
 
-fn lines_for(line: Str) -> List<Text> { parse(headings + line).changes.map(change => "{change}") }
+fn lines_for(line: Str) -> List<Text> { parse(headings + line).lines.map(change => "{change}") }
 
 expect lines_for("a from 2027-03-01 to 2032-02-29 yearly until 2028 = a on  2027-02-28-2027-01-01")
   == [
@@ -106,7 +109,7 @@ test "a yearly line's changes follow on, each with its dates a year later" (
   text = "{headings}a from {first} yearly until {until.zero_pad(4)} = b on {first}"
   if rest == "02-29" { return }  // The test above shows that this is refused.
 
-  changes = parse(text).changes
+  changes = next_change.with_ends(parse(text), Table.empty()).changes
   expect changes.size == until - start + 1
   for at, change in changes {
     date = "{(start + at).zero_pad(4)}-{rest}"
@@ -120,13 +123,34 @@ test "a yearly line's changes follow on, each with its dates a year later" (
   }
 }
 
+// ## Lines that run to the next change
+
+test "no other line may define a `to next` line's first day, before it or after" {
+  ours = "a from 2027-01-01 to next = 1"
+  days = each("2027-01-01 to next", "2026-01-01 to 2027-01-01", "2025-06-01 yearly until 2026")
+  (first, second) = each((ours, "a from {days} = 2"), ("a from {days} = 2", ours))
+  expect mistake_in("{headings}{first}\n{second}")
+    == "line 5: line 4 already defines a on some of these days"
+}
+
+test "a `to next` line that's misspelled, or reads a later day, is a mistake" {
+  (rest, message) = each(
+    ("tonext = 1", "expected `=`"),
+    ("next = 1", "expected `=`"),
+    ("to next 2028-01-01 = 1", "expected `=`"),
+    ("to nextyear = 1", "expected a date, such as 2027-04-06"),
+    ("to next = b on 2027-01-02", "it uses b on 2027-01-02, which is after its own first day"),
+  )
+  expect mistake_in("{headings}a from 2027-01-01 {rest}") == "line 4: {message}"
+}
+
 // ## Damage
 
 const yearly_line =
   "\nduty from 2028-02-28 to 2031-01-01 yearly until 2030 = duty on 2028-02-27 + 1"
 
 test "a damaged file is read or refused, without a panic" (position: u16, new_byte: u8?) {
-  var bytes = concat([example, yearly_line])
+  var bytes = concat([example, yearly_line, "\nduty from 2027-02-28 to next = 1"])
   at = Int(position) % bytes.size
   if new_byte is some(byte) { bytes[at] = byte } else { bytes.truncate(at) }
   _ = mistake_in(bytes.utf8_lossy())

@@ -1,8 +1,8 @@
-import ./fixtures { day, draft, first_budget, period }
+import ./fixtures { dated, day, first_budget, period }
 import ./recalculate
 import ./tables { Piece }
 
-fn changes_in(text: Str) -> List<Change> { draft("Ann", 0, text).changes }
+fn changes_in(text: Str) -> List<Change> { dated("Ann", 0, text).changes }
 
 fn amended(take before: Table, text: Str) -> Table {
   pieces = recalculate.pieces_for(before, changes_in(text))

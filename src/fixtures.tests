@@ -1,7 +1,9 @@
 // Short ways to write the values that several modules' tests need.
-import ./amendment { Amendment }
+import ./amendment { Amendment, Draft }
 import ./amounts { Amount }
 import ./calendar { Day, Period }
+import ./next_change
+import ./tables { Table }
 
 pub fn day(text: Str) -> Day { Day.read(text) else panic("that isn't a date") }
 
@@ -15,8 +17,13 @@ pub fn amendment_text(author: Str, base: Int, changes: Str) -> Text {
   "author: {author}\nreason: Budget\nbase: {base}\n{changes}\n"
 }
 
-pub fn draft(author: Str, base: Int, changes: Str) -> Amendment {
+pub fn draft(author: Str, base: Int, changes: Str) -> Draft {
   amendment.parse(amendment_text(author, base, changes))
+}
+
+// Returns a draft that has no `to next` line, as it would be published.
+pub fn dated(author: Str, base: Int, changes: Str) -> Amendment {
+  next_change.with_ends(draft(author, base, changes), Table.empty())
 }
 
 pub const first_budget = """

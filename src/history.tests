@@ -1,8 +1,8 @@
-import ./fixtures { day, draft, first_budget }
+import ./fixtures { dated, day, first_budget }
 import ./recalculate
 
 fn History.amend(edit self, changes: Str) {
-  amendment = draft("Ann", @revisions.size, changes)
+  amendment = dated("Ann", @revisions.size, changes)
   @add(@next(amendment, recalculate.pieces_for(@table_at(@revisions.size), amendment.changes)))
 }
 

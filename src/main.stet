@@ -5,7 +5,7 @@ import client
 import error
 import io
 import printf
-import ./amendment { Amendment }
+import ./amendment { Draft }
 import ./calendar { Day }
 import ./history { History }
 import ./publisher
@@ -134,7 +134,7 @@ fn read_input(file: cli.File) -> Text {
   io.read_text(file.path()) catch e { fail Failure(:bad_input, e.unquoted()) }
 }
 
-fn read_amendment(file: cli.File) -> Amendment {
+fn read_amendment(file: cli.File) -> Draft {
   text = read_input(file)
   amendment.parse(text) catch e { fail Failure(:bad_input, "{file.text()}: {e}") }
 }

@@ -6,7 +6,7 @@ import server/scenarios {
   write_file,
 }
 import ./fake_registry { FakeRegistry }
-import ./fixtures { amendment_text, draft, first_budget }
+import ./fixtures { amendment_text, dated, draft, first_budget }
 import ./recalculate
 import ./tables { Table }
 
@@ -95,7 +95,7 @@ test "a revision that has been changed is never shown, but those before it are" 
 
 test "a revision that's skipped, or leaves a gap, is damage even if its fingerprint is right" {
   with_registry(() => {
-    first = draft("Ann", 0, "rate from 2026-01-01 to 2026-12-31 = 20%\nrate from 2028-01-01 = 21%")
+    first = dated("Ann", 0, "rate from 2026-01-01 to 2026-12-31 = 20%\nrate from 2028-01-01 = 21%")
     pieces = recalculate.pieces_for(Table.empty(), first.changes)
     Peers.add(json.encode(History.empty().next(first, pieces)))
     write("Bob", 1, "other from 2026-01-01 = 1")
@@ -114,7 +114,7 @@ test "a revision that's skipped, or leaves a gap, is damage even if its fingerpr
 
 test "a plain number that another program has published with a wrong result shows that result" {
   with_registry(() => {
-    first = draft("Ann", 0, "rate from 2026-01-01 = 20%")
+    first = dated("Ann", 0, "rate from 2026-01-01 = 20%")
     var pieces = recalculate.pieces_for(Table.empty(), first.changes)
     pieces[0].entry.value = :amount(fixtures.amount("0.25"))
     Peers.add(json.encode(History.empty().next(first, pieces)))
@@ -539,6 +539,80 @@ test "a rule that's broken in a later year, a missing date or a circle is refuse
   })
 }
 
+// ## Running to the next change
+
+const scheduled = """
+  allowance from 2026-04-06 to 2027-04-05 = 12000
+  allowance from 2027-04-06 yearly until 2028 = allowance on 2027-04-05 + 500
+  limit from 2026-04-06 = allowance + 38000
+  relief from 2026-04-06 to 2026-12-31 = 300
+  """
+
+const autumn_rise = "allowance from 2026-10-01 to next = 13000"
+
+const five_lines = """
+  limit from 2026-06-01 to next = 50000
+  relief from 2026-10-01 to next = 400
+  relief from 2026-07-01 to next = 350
+  relief from 2026-01-01 to next = 250
+  levy from 2027-01-01 to next = 2%
+  """
+
+// Returns the changes that `history` lists for the latest revision.
+fn latest_changes() -> Text {
+  listed = run_command("history").stdout
+  latest = listed.split_text("  fingerprint ").last() else panic("a text has a last part")
+  latest.lines()[1..].map(line => line.trim()).join("\n")
+}
+
+test "a `to next` line is published as an ordinary one, and the later years flow on from it" {
+  with_registry(() => {
+    seed([scheduled])
+    write("Ann", 1, winter_rise)
+    ordinary = run_command("preview Ann")
+
+    write("Ann", 1, autumn_rise)
+    expect run_command("preview Ann") == ordinary
+    expect run_command("publish Ann")
+      == CommandResult { stdout: ordinary.stdout.replace("Would be published", "Published") }
+    expect latest_changes() == "allowance from 2026-10-01 to 2027-04-05 = 13000"
+    expect allowances() == ["from 2027-04-06 to 2028-04-05 13500", "from 2028-04-06 14000"]
+  })
+}
+
+test "a line ends at another line or at an edge of the value's days, but not at a new result" {
+  with_registry(() => {
+    seed([scheduled, autumn_rise])
+    write("Ann", 2, five_lines)
+    expect last_line(run_command("publish Ann")) == "Published as revision 3."
+    expect latest_changes() == """
+      limit from 2026-06-01 = 50000
+      relief from 2026-10-01 to 2026-12-31 = 400
+      relief from 2026-07-01 to 2026-09-30 = 350
+      relief from 2026-01-01 to 2026-04-05 = 250
+      levy from 2027-01-01 = 2%
+      """
+  })
+}
+
+test "a line on an old base runs to a colleague's change, even one that just beats its commit" {
+  with_registry(() => {
+    seed([scheduled, autumn_rise, five_lines])
+    write("Bob", 3, "levy from 2028-03-01 = 3%")
+    expect run_command("publish Bob").exit_code == 0
+    if each(false, true) { Peers.race_next_commit() }
+
+    write("Cy", 3, "levy from 2027-07-01 to next = 2.5%")
+    expect last_line(run_command("publish Cy")) == "Published as revision 5, rebased from 3 onto 4."
+    expect latest_changes() == "levy from 2027-07-01 to 2028-02-29 = 2.5%"
+    expect run_command("show --on 2028-03-01").stdout
+      .words()
+      .list()
+      .join(" ")
+      .contains("levy from 2028-03-01 3%")
+  })
+}
+
 // ## Expanding
 
 // Runs `expand`, with no registry and no settings.
@@ -615,6 +689,52 @@ test "a line that defines a yearly line's days again isn't expanded" {
   expect_expanded(
     text,
     failed(2, "a.txt: line 6: line 4 already defines allowance on some of these days"),
+  )
+}
+
+test "expanding prints `to next` in place of an end, and `next` is still a name" {
+  text = """
+    author: Ann Lee
+    reason: Autumn statement
+    base: 1
+    allowance from 2026-10-01  to  next  =  13000
+    allowance from 2028-04-06 yearly until 2029 = allowance on 2028-04-05 + 100
+    next from 2027-01-01 to next = next on 2026-12-31 + 1
+    """
+  expect_expanded(text, printed("""
+    author: Ann Lee
+    reason: Autumn statement
+    base: 1
+    allowance from 2026-10-01 to next = 13000
+    allowance from 2028-04-06 to 2029-04-05 = allowance on 2028-04-05 + 100
+    allowance from 2029-04-06 = allowance on 2029-04-05 + 100
+    next from 2027-01-01 to next = next on 2026-12-31 + 1
+    """))
+}
+
+test "a `to next` line that's also yearly isn't expanded" {
+  text = """
+    author: Ann Lee
+    reason: Autumn statement
+    base: 1
+    relief from 2026-10-01 to next = 400
+    allowance from 2027-04-06 to next yearly until 2029 = allowance on 2027-04-05 + 100
+    """
+  expect_expanded(text, failed(2, "a.txt: line 5: a `to next` line can't be yearly"))
+}
+
+test "a `to next` line whose first day is already defined isn't expanded" {
+  text = """
+    author: Ann Lee
+    reason: Autumn statement
+    base: 1
+    relief from 2026-10-01 to next = 400
+    allowance from 2026-04-06 to 2026-10-01 = 12000
+    allowance from 2026-10-01 to next = 13000
+    """
+  expect_expanded(
+    text,
+    failed(2, "a.txt: line 6: line 5 already defines allowance on some of these days"),
   )
 }
 

@@ -1,6 +1,6 @@
 // Gets an amendment onto the registry, while colleagues publish theirs and calls fail.
 import error
-import ./amendment { Amendment }
+import ./amendment { Draft }
 import ./history { History, Revision }
 import ./rebase { Plan }
 import ./registry { Registry }
@@ -14,10 +14,10 @@ spec fn lost_its_number(revision: Revision, published: History) -> Bool {
 }
 
 // Returns the plan that was carried out. `published` is kept up to date as far as that plan needed.
-pub fn publish(remote: Registry, edit published: History, amendment: Amendment) -> Plan {
+pub fn publish(remote: Registry, edit published: History, draft: Draft) -> Plan {
   // What's committed is what was last planned for this amendment, and its staging has succeeded.
   claim before Registry.commit(_, revision, _) {
-    last rebase.plan(_, amendment) returned :publish(planned) and identical(planned, revision)
+    last rebase.plan(_, draft) returned :publish(planned) and identical(planned, revision)
   }
 
   claim before Registry.commit(_, revision, parts) {
@@ -29,7 +29,7 @@ pub fn publish(remote: Registry, edit published: History, amendment: Amendment) 
 
   // It reports the last plan, and a revision only if its commit was confirmed or it was read back.
   claim if succeeds {
-    last rebase.plan(_, amendment) returned planned and identical(planned, result)
+    last rebase.plan(_, draft) returned planned and identical(planned, result)
   }
 
   claim if succeeds and result is :publish(revision) {
@@ -47,7 +47,7 @@ pub fn publish(remote: Registry, edit published: History, amendment: Amendment) 
 
   // This only repeats when a colleague has published, so it needs no limit.
   loop {
-    plan = rebase.plan(published, amendment)
+    plan = rebase.plan(published, draft)
     :publish(revision) = plan else return plan
     parts = remote.stage(revision)
     remote.commit(revision, parts) catch cause {

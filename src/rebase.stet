@@ -1,9 +1,10 @@
 // Decides what becomes of an amendment, given all that has been published since it was written.
-import ./amendment { Amendment, Change }
+import ./amendment { Amendment, Change, Draft }
 import ./audit
 import ./calendar { Day, Period }
 import ./formula { Name }
 import ./history { History, Revision }
+import ./next_change
 import ./recalculate
 import ./tables { Piece, Table }
 import ./timeline { Timeline }
@@ -45,70 +46,85 @@ pub spec fn carries_out(pieces: [Piece], amendment: Amendment, published: Histor
     and audit.is_amended(before, amendment.changes, after)
 }
 
-// Whether the amendment can be worked out from that revision's table, with no gap left.
-spec fn fits(amendment: Amendment, published: History, number: Int) -> Bool {
-  published.table_at(number) returns before
+// Whether the draft can be worked out from that revision's table, with no gap left.
+spec fn fits(draft: Draft, published: History, number: Int) -> Bool {
+  amendment_onto(published, number, draft) returns amendment
+    and published.table_at(number) returns before
     and recalculate.pieces_for(before, amendment.changes) returns pieces
     and before.with_pieces(pieces) returns _
 }
 
-pub fn plan(published: History, amendment: Amendment) -> Plan {
+// Whether the revision is a publication of the draft.
+spec fn is_own(revision: Revision, draft: Draft, published: History) -> Bool {
+  amendment_onto(published, published.revisions.size, draft) returns amendment
+    and amendment == revision.amendment
+}
+
+pub fn plan(published: History, draft: Draft) -> Plan {
   claim if succeeds and result is :publish(next) {
-    next.amendment == amendment and next.number == published.revisions.size + 1
+    amendment_onto(published, published.revisions.size, draft) returns amendment
+      and next.amendment == amendment
+      and next.number == published.revisions.size + 1
   }
 
   // The revision is worked out from the latest table, and readers will accept it.
   claim if succeeds and result is :publish(next) {
-    carries_out(next.pieces, amendment, published) and published.is_next(next)
+    carries_out(next.pieces, next.amendment, published) and published.is_next(next)
   }
 
   // It only says that the amendment is published if it is, and then it always does.
   claim if succeeds and result is :already_published(own) {
-    own.amendment == amendment and published.revisions.has(own)
+    is_own(own, draft, published) and published.revisions.has(own)
   }
 
-  claim if amendment.base <= published.revisions.size
-      and published.revisions.any(earlier => earlier.amendment == amendment) {
+  claim if draft.base <= published.revisions.size
+      and any earlier in published.revisions { is_own(earlier, draft, published) } {
     succeeds and result is :already_published(_)
   }
 
   // It only says that nothing changes if the latest table already has every change.
   claim if succeeds and result is :changes_nothing {
-    not is_overlapped(published, amendment)
+    amendment_onto(published, published.revisions.size, draft) returns amendment
+      and not is_overlapped(published, amendment)
       and published.table_at(published.revisions.size) returns current
       and every change in amendment.changes { audit.is_in_force(change, current) }
   }
 
   // Nothing is published twice, or over a change that its author hasn't seen.
-  claim if succeeds and result is :publish(_) {
+  claim if succeeds and result is :publish(next) {
     every earlier in published.revisions {
-      earlier.amendment != amendment
-        and (earlier.number <= amendment.base or not overlap(amendment, earlier.amendment))
+      earlier.amendment != next.amendment
+        and (earlier.number <= draft.base or not overlap(next.amendment, earlier.amendment))
     }
   }
 
   // A change to other dates or values is never taken for an overlap.
-  claim if fails Review(:overlaps(_, _)) { is_overlapped(published, amendment) }
+  claim if fails Review(:overlaps(_, _)) {
+    amendment_onto(published, published.revisions.size, draft) returns amendment
+      and is_overlapped(published, amendment)
+  }
 
   // An overlap always stops for review, and an amendment that fits and has none always goes ahead.
-  claim if amendment.base <= published.revisions.size
-      and published.revisions.all(earlier => earlier.amendment != amendment) {
+  claim if draft.base <= published.revisions.size
+      and (every earlier in published.revisions { not is_own(earlier, draft, published) })
+      and amendment_onto(published, published.revisions.size, draft) returns amendment {
     if is_overlapped(published, amendment) {
       fails Review(:overlaps(_, _))
     } else {
-      succeeds == fits(amendment, published, published.revisions.size)
+      succeeds == fits(draft, published, published.revisions.size)
     }
   }
 
   // A colleague is only blamed for a broken rule if the amendment fits its own base.
-  claim if fails Review(:breaks_a_rule(_)) { fits(amendment, published, amendment.base) }
+  claim if fails Review(:breaks_a_rule(_)) { fits(draft, published, draft.base) }
 
   latest = published.revisions.size
-  if amendment.base > latest {
-    fail Refusal { reason: "its base is {amendment.base}, but the latest revision is {latest}" }
+  if draft.base > latest {
+    fail Refusal { reason: "its base is {draft.base}, but the latest revision is {latest}" }
   }
 
   // This comes first, or an amendment that's run again would overlap with itself.
+  amendment = amendment_onto(published, latest, draft)
   if published.revisions.first_where(revision => revision.amendment == amendment) is some(own) {
     return :already_published(own)
   }
@@ -121,11 +137,20 @@ pub fn plan(published: History, amendment: Amendment) -> Plan {
 
   pieces = checked_pieces(published.table_at(latest), amendment) catch Refusal(refusal) {
     // If it's wrong on its own base too, then it's refused for that, and no colleague is involved.
-    _ = checked_pieces(published.table_at(amendment.base), amendment)
+    _ = checked_pieces(published.table_at(draft.base), amendment_onto(published, draft.base, draft))
     fail Review.breaks_a_rule(refusal.reason)
   }
 
   if pieces.is_empty() { :changes_nothing } else { :publish(published.next(amendment, pieces)) }
+}
+
+// Returns what the draft comes to on that revision's table. Only a `to next` line needs the table,
+// which takes a while to build.
+fn amendment_onto(published: History, number: Int, draft: Draft) -> Amendment {
+  next_change.with_ends(
+    draft,
+    if draft.has_to_next() { published.table_at(number) } else { Table.empty() },
+  )
 }
 
 // Returns them in order of revision.

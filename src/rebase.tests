@@ -4,7 +4,7 @@ import ./fixtures { day, draft, first_budget, period }
 import ./formula
 import ./model { Edit, Model, Rule, Slot }
 
-fn publish(edit published: History, amendment: Amendment) {
+fn publish(edit published: History, amendment: Draft) {
   :publish(revision) = plan(published, amendment) else panic("there's something to publish")
   published.add(revision)
 }
@@ -114,7 +114,7 @@ test "two authors get the same table in either order, or are stopped in either o
   if anns.0 != bobs.0 { expect outcomes[0] is not none }
 }
 
-fn table_after(first: Amendment, second: Amendment) -> List<Text?>? {
+fn table_after(first: Draft, second: Draft) -> List<Text?>? {
   var published = History.empty()
   publish(edit published, draft("Cy", 0, first_budget))
   publish(edit published, first)

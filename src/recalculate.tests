@@ -1,16 +1,16 @@
-import ./fixtures { day, draft, first_budget, period }
+import ./fixtures { dated, day, first_budget, period }
 import ./model { Edit, Model }
 import ./tables
 
 fn amended(take published: Table, changes: Str) -> Table {
-  pieces = pieces_for(published, draft("Ann", 0, changes).changes)
+  pieces = pieces_for(published, dated("Ann", 0, changes).changes)
   published.with_pieces(pieces)
 }
 
 fn budget() -> Table { amended(Table.empty(), first_budget) }
 
 fn pieces_of(published: Table, changes: Str) -> List<Text> {
-  pieces = pieces_for(published, draft("Ann", 0, changes).changes)
+  pieces = pieces_for(published, dated("Ann", 0, changes).changes)
   pieces.map(piece => "{piece.name} {piece.period}: {piece.entry.value}")
 }
 
@@ -159,7 +159,7 @@ fn expect_tidy(published: Table, pieces: [Piece]) {
 
 // Returns the table after the edits, or none if they're refused.
 fn after_edits(take published: Table, edits: [Edit]) -> Table? {
-  changes = draft("Ann", 0, model.written(edits)).changes
+  changes = dated("Ann", 0, model.written(edits)).changes
   pieces = pieces_for(published, changes) catch _ { return none }
   expect_tidy(published, pieces)
   published.with_pieces(pieces) catch _ { none }

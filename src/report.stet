@@ -1,6 +1,6 @@
 // What the commands print. Each function returns lines.
 import unicode
-import ./amendment { Amendment }
+import ./amendment { Draft }
 import ./bands { Money }
 import ./calendar { Day }
 import ./history { History, Revision }
@@ -46,9 +46,9 @@ fn revision_details(revision: Revision) -> List<Text> {
 }
 
 // Returns the amendment as a file, with a line for each change.
-pub fn written_out(draft: Amendment) -> List<Text> {
+pub fn written_out(draft: Draft) -> List<Text> {
   ["author: {draft.author}", "reason: {draft.reason}", "base: {draft.base}"]
-    + draft.changes.map(change => "{change}")
+    + draft.lines.map(line => "{line}")
 }
 
 // Shows what the plan changes. `verb` says what has become of it, if it has a new revision.

@@ -35,7 +35,7 @@ fn publish(edit published: History, changes: Str) {
 }
 
 // Returns what the review says, or none if the amendment goes ahead.
-fn review_of(published: History, ours: Amendment) -> Text? {
+fn review_of(published: History, ours: Draft) -> Text? {
   _ = rebase.plan(published, ours) catch Review(reason) { return review(reason).join("\n") }
   none
 }
