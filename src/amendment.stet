@@ -28,7 +28,30 @@ pub data Draft { author: Text, reason: Text, base: Size, lines: List<Line> }
 
 pub fn Draft.has_to_next(self) -> Bool { @lines.any(line => line.days is :to_next(_)) }
 
+// Whether the amendment says just what this does, but for where its `to next` lines end.
+pub fn Draft.could_become(self, amendment: Amendment) -> Bool {
+  if @author != amendment.author
+      or @reason != amendment.reason
+      or @base != amendment.base
+      or @lines.size != amendment.changes.size {
+    return false
+  }
+
+  for at, line in @lines {
+    if not line.could_become(amendment.changes[at]) { return false }
+  }
+
+  true
+}
+
 pub data Line { name: Name, days: Days, formula: Formula }
+
+pub fn Line.could_become(self, change: Change) -> Bool {
+  @name == change.name and @formula == change.formula and match @days {
+    :fixed(period) => period == change.period
+    :to_next(first) => first == change.period.first
+  }
+}
 
 pub type Days = fixed(Period) | to_next(first: Day)
 

@@ -613,6 +613,27 @@ test "a line on an old base runs to a colleague's change, even one that just bea
   })
 }
 
+test "two `to next` lines at once never replace each other, and neither is published twice" {
+  with_registry(() => {
+    seed([scheduled])
+    write("Bob", 1, autumn_rise)
+    write("Cy", 1, "allowance from 2027-01-01 to next = 13100")
+    authors = ["Bob", "Cy"]
+    codes = simulate(
+      only: [],
+      () => tasks.map(authors, author => run_command("publish {author}").exit_code),
+    )
+
+    // If Bob is first, his line has Cy's first day. Otherwise it ends where Cy's begins.
+    expect (codes == [0, 3] and latest_changes() == winter_rise)
+      or (codes == [0, 0] and latest_changes() == "allowance from 2026-10-01 to 2026-12-31 = 13000")
+
+    listed = run_command("history")
+    expect authors.map(author => run_command("publish {author}").exit_code) == codes
+    expect run_command("history") == listed
+  })
+}
+
 // ## Expanding
 
 // Runs `expand`, with no registry and no settings.

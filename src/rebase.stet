@@ -54,10 +54,12 @@ spec fn fits(draft: Draft, published: History, number: Int) -> Bool {
     and before.with_pieces(pieces) returns _
 }
 
-// Whether the revision is a publication of the draft.
+// Whether the revision has the draft, with the ends that it had then or would have now.
 spec fn is_own(revision: Revision, draft: Draft, published: History) -> Bool {
-  amendment_onto(published, published.revisions.size, draft) returns amendment
-    and amendment == revision.amendment
+  (amendment_onto(published, revision.number - 1, draft) returns then
+      and then == revision.amendment)
+    or (amendment_onto(published, published.revisions.size, draft) returns now
+      and now == revision.amendment)
 }
 
 pub fn plan(published: History, draft: Draft) -> Plan {
@@ -125,9 +127,7 @@ pub fn plan(published: History, draft: Draft) -> Plan {
 
   // This comes first, or an amendment that's run again would overlap with itself.
   amendment = amendment_onto(published, latest, draft)
-  if published.revisions.first_where(revision => revision.amendment == amendment) is some(own) {
-    return :already_published(own)
-  }
+  if find_own(published, draft, amendment) is some(own) { return :already_published(own) }
 
   overlaps = find_overlaps(amendment, published.revisions[amendment.base..])
   if overlaps.last() is some(newest) {
@@ -151,6 +151,21 @@ fn amendment_onto(published: History, number: Int, draft: Draft) -> Amendment {
     draft,
     if draft.has_to_next() { published.table_at(number) } else { Table.empty() },
   )
+}
+
+// A later revision can move the next change, so `amendment`, which has the latest ends, may not be
+// what an earlier run published.
+fn find_own(published: History, draft: Draft, amendment: Amendment) -> Revision? {
+  for revision in published.revisions {
+    // This spares building the table before every revision.
+    if not draft.could_become(revision.amendment) { continue }
+    if revision.amendment == amendment
+        or revision.amendment == amendment_onto(published, revision.number - 1, draft) {
+      return revision
+    }
+  }
+
+  none
 }
 
 // Returns them in order of revision.

@@ -124,6 +124,51 @@ fn table_after(first: Draft, second: Draft) -> List<Text?>? {
   dates.map(date => latest_value(published, "income_tax", date))
 }
 
+// ## Lines that run to the next change
+
+const from_july = "allowance from 2026-07-01 to next = 11000"
+
+test "a `to next` line that's run again is recognized, wherever the next change is by then" {
+  var published = after_bob("allowance from 2027-01-01 = 12000")
+  ours = draft("Ann", each(1, 2), from_july)
+  publish(edit published, ours)
+  expect plan(published, ours) == :already_published(published.revisions[2])
+
+  later = each("2026-10-01 = 11500", "2027-01-01 = 11000", "2026-01-01 = 9000")
+  publish(edit published, draft("Cy", 3, "allowance from {later}"))
+  expect plan(published, ours) == :already_published(published.revisions[2])
+}
+
+test "a line with a typed end only counts as the `to next` line while that end would be found" {
+  var published = after_bob("allowance from 2026-07-01 to 2026-08-31 = 11000")
+  ours = draft("Bob", 1, from_july)
+  expect plan(published, ours) == :already_published(published.revisions[1])
+
+  publish(edit published, draft("Cy", 2, "allowance from 2026-01-01 = 9000"))
+  expect plan(published, ours) fails Review.overlaps(_, _)
+}
+
+test "a `to next` line stops for review if it would replace a change that's unseen" {
+  published = after_bob(
+    each(
+      "allowance from 2026-07-01 = 12000",
+      "allowance from 2026-06-01 to 2026-07-01 = 12000",
+      "allowance from 2027-01-01 = 10000\nrelief from 2027-01-01 = 1",
+    )
+  )
+  expect plan(published, draft("Ann", 1, from_july)) fails Review.overlaps(_, _)
+  expect plan(published, draft("Ann", 2, from_july)) is :publish(_)
+}
+
+test "whether a `to next` line fits its own base is judged by the end that it had there" {
+  // With the end that Bob's change gives it, Ann's first line would leave a gap in her base.
+  published =
+    after_bob("allowance from 2025-07-01 to next = 1\nhigher_threshold from 2027-01-01 = 15000")
+  changes = "allowance from 2025-01-01 to next = 2\nallowance from 2026-07-01 to next = 20000"
+  expect plan(published, draft("Ann", 1, changes)) fails Review.breaks_a_rule(_)
+  expect plan(published, draft("Ann", 2, changes)) fails Refusal { .. }
+}
+
 // ## A long history, against the model
 
 type Outcome = published | rebased | repeated | no_change | overlapping | broken_together | refused
