@@ -58,6 +58,16 @@ pub fn written(edits: [Edit]) -> Text {
   lines.join("\n")
 }
 
+// Returns a `to next` line from each edit's first day.
+pub fn written_to_next(edits: [Edit]) -> Text {
+  lines = edits.map(change => {
+    first = days_of(change.first(), change.last()).first
+    "{change.slot.name} from {first} to next = {change.allowed_rule().source()}"
+  })
+
+  lines.join("\n")
+}
+
 fn Rule.source(self) -> Text {
   match self {
     :fixed(number) => "{number}"
@@ -91,6 +101,23 @@ pub fn Model.after(self, edits: [Edit]) -> Model {
   }
 
   edited
+}
+
+// Returns `edits`, and then each of `to_next` from its first stretch to the value's next change.
+pub fn Model.with_ends(self, edits: [Edit], to_next: [Edit]) -> List<Edit> {
+  edits + to_next.map(change => {
+    var last = change.first()
+    while last < 9
+        and @rules.get((change.slot, last + 1))?.source()
+          == @rules.get((change.slot, last))?.source()
+        and not (edits + to_next).any(
+          other => other.slot == change.slot and other.first() == last + 1
+        ) {
+      last += 1
+    }
+
+    Edit { ..change, stretches: (change.first(), last) }
+  })
 }
 
 const one = 1_000_000

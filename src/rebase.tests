@@ -172,35 +172,49 @@ test "whether a `to next` line fits its own base is judged by the end that it ha
 // ## A long history, against the model
 
 type Outcome = published | rebased | repeated | no_change | overlapping | broken_together | refused
-data Proposal { base: Size, edits: List<Edit> }
+data Proposal { base: Size, edits: List<Edit>, to_next: List<Edit> = [] }
 
 // `tables` has one for each revision, and the empty one before them.
 type Record { accepted: List<Proposal> = [], tables: List<Model> = [Model {}] }
 
+fn Record.edits_onto(self, number: Int, proposal: Proposal) -> List<Edit> {
+  @tables[number].with_ends(proposal.edits, proposal.to_next)
+}
+
+fn Record.table_after(self, number: Int, proposal: Proposal) -> Model {
+  @tables[number].after(@edits_onto(number, proposal))
+}
+
 fn Record.outcome_of(self, proposal: Proposal) -> Outcome {
-  if @accepted.any(
-    earlier => earlier.base == proposal.base
-      and model.written(earlier.edits) == model.written(proposal.edits)
-  ) {
-    return :repeated
+  latest = @accepted.size
+  revisions = List.filled_by(latest, at => @edits_onto(at, @accepted[at]))
+  for at, earlier in revisions {
+    if @accepted[at].base == proposal.base
+        and [at, latest].any(
+          number => model.written(earlier) == model.written(@edits_onto(number, proposal))
+        ) {
+      return :repeated
+    }
   }
 
-  unseen = @accepted[proposal.base..].flat_map(earlier => earlier.edits)
-  if unseen.any(theirs => proposal.edits.any(ours => ours.collides(theirs))) { return :overlapping }
+  edits = @edits_onto(latest, proposal)
+  unseen = revisions[proposal.base..].flat_map(earlier => earlier)
+  if unseen.any(theirs => edits.any(ours => ours.collides(theirs))) { return :overlapping }
 
-  latest = @tables[@accepted.size]
-  if not latest.after(proposal.edits).is_valid() {
-    fits_its_base = @tables[proposal.base].after(proposal.edits).is_valid()
+  after = @table_after(latest, proposal)
+  if not after.is_valid() {
+    fits_its_base = @table_after(proposal.base, proposal).is_valid()
     return if fits_its_base { :broken_together } else { :refused }
   }
 
-  if latest.after(proposal.edits) == latest { return :no_change }
-  if proposal.base == @accepted.size { :published } else { :rebased }
+  if after == @tables[latest] { return :no_change }
+  if proposal.base == latest { :published } else { :rebased }
 }
 
 // A revision goes by way of JSON, as it does through a registry.
 fn propose(edit published: History, proposal: Proposal) -> Outcome {
-  amendment = draft("Ann", proposal.base, model.written(proposal.edits))
+  lines = "{model.written(proposal.edits)}\n{model.written_to_next(proposal.to_next)}"
+  amendment = draft("Ann", proposal.base, lines)
   decided = plan(published, amendment) catch e {
     return match e {
       Refusal(_) => :refused
@@ -237,24 +251,22 @@ fn any_edit(edit rng: random.Rng) -> Edit {
 }
 
 // Most edits at random would be refused, so this tries a few times for some that fit their base.
-fn Record.any_proposal(self, edit rng: random.Rng) -> Proposal {
+fn Record.any_proposal(self, edit rng: random.Rng, has_to_next: Bool) -> Proposal {
   earlier = @accepted[rng.below(@accepted.size)]
   base = max(@accepted.size - rng.below(4), 0)
   if rng.below(10) == 0 { return earlier }
-  if rng.below(10) == 0 {
-    return Proposal { base, edits: @accepted[@accepted.size - 1].edits }
-  }
+  if rng.below(10) == 0 { return Proposal { ..@accepted[@accepted.size - 1], base } }
 
   loop {
     edits = model.without_collisions(List.filled_by(1 + rng.below(3), _ => any_edit(edit rng)))
-    if @tables[base].after(edits).is_valid() or rng.below(30) == 0 {
-      return Proposal { base, edits }
-    }
+    fixed = if has_to_next { rng.below(edits.size) } else { edits.size }
+    proposal = Proposal { base, edits: copy edits[..fixed], to_next: copy edits[fixed..] }
+    if @table_after(base, proposal).is_valid() or rng.below(30) == 0 { return proposal }
   }
 }
 
 // Returns the outcomes that came up.
-fn compare_histories(seed: u64, proposals: Int) -> Set<Outcome> {
+fn compare_histories(seed: u64, proposals: Int, has_to_next: Bool) -> Set<Outcome> {
   var rng = random.new(seed), published = History.empty(), record = Record {}, seen = Set<Outcome>()
   var proposal = Proposal { base: 0, edits: copy model.opening[..] }
   for _ in 0..proposals {
@@ -262,11 +274,11 @@ fn compare_histories(seed: u64, proposals: Int) -> Set<Outcome> {
     expect outcome == record.outcome_of(proposal)
     seen.add(outcome)
     if outcome is :published | :rebased {
-      record.tables.push(record.tables[record.accepted.size].after(proposal.edits))
+      record.tables.push(record.table_after(record.accepted.size, proposal))
       record.accepted.push(proposal)
     }
 
-    proposal = record.any_proposal(edit rng)
+    proposal = record.any_proposal(edit rng, has_to_next)
   }
 
   for number, expected in record.tables { expected.expect_table(published.table_at(number)) }
@@ -274,9 +286,13 @@ fn compare_histories(seed: u64, proposals: Int) -> Set<Outcome> {
 }
 
 test "authors on old bases get the model's outcomes, and every table reads back" (seed: u64) {
-  _ = compare_histories(seed, 20)
+  _ = compare_histories(seed, 20, has_to_next: false)
+}
+
+test "`to next` lines on old bases get the model's outcomes and ends" (seed: u64) {
+  _ = compare_histories(seed, 20, has_to_next: true)
 }
 
 test "a long history agrees with the model, and reaches every outcome" {
-  expect compare_histories(1, 150) == Set.of(Outcome.all)
+  expect compare_histories(1, 150, has_to_next: each(false, true)) == Set.of(Outcome.all)
 }
