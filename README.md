@@ -75,6 +75,21 @@ The correction flows on in the same revision, through any number of years, but n
 
 If a later year would break a rule, the whole amendment is refused. Reading a value isn't changing it, so a correction and an uprating don't overlap.
 
+## Running to the next change
+A backdated line with no end replaces all that's scheduled after it. To keep that, write `to next`, as demo/to-next.txt does:
+
+    allowance from 2027-01-01 to next = 13000
+
+The line ends the day before the value's next change, or has no end if there's none. That's the first later day on which its formula is written differently, it begins or ceases to be defined, or another of the amendment's lines for it begins. A new result from the same formula doesn't count.
+
+After `tmp/taxtable publish demo/to-next.txt`, the uprating carries on from 13000, and `history` lists the ordinary line that was published:
+
+    allowance from 2027-01-01 to 2027-04-05 = 13000
+
+- The end is found in the latest table, so the line stops short of a change that a colleague has scheduled since your base. If they've defined one of the line's own days, such as its first, that's still an overlap.
+- It can't also be `yearly`, and no other line may define that value on its first day.
+- `expand` has no table, so it prints `to next` in place of an end.
+
 ## Exit codes
 | Code | Meaning |
 |-|-|
@@ -124,5 +139,5 @@ Each revision that's read is checked against its fingerprint. To notice a regist
 - That an amendment is accepted or refused as it should be, circles included, and that its pieces don't overlap or repeat what's there. Long histories on old bases are compared with a slow model, in src/model.tests.
 - What a formula comes to, which test/formulas.py compares with Python's fractions.
 - Reading the files, and what's printed. That includes writing out yearly lines, refusing a date that's after its line's first day, and a review's list of what the new base passes over.
-- That publishing takes time in proportion to the table, which test/many_dates.py tries on eleven shapes of table.
+- That publishing takes time in proportion to the table, which test/many_dates.py tries on twelve shapes of table.
 - That a publication happens once and whole, with lost replies, damaged parts, kills and authors racing. That also relies on the registry keeping to its protocol.

@@ -73,6 +73,8 @@ SHAPES = {
     "two values that are uprated from each other for 7,000 years":
         [state + uprated("a", "b", 9000) + uprated("b", "a", 9000), new_state],
     "a long chain of values that are read on one date": [state + chain, new_state],
+    "many lines that run to the next, over one formula with many results":
+        [daily + [f"fee from {START} = daily"], [f"fee from {day} to next = {day.month}" for day in reversed(days)]],
 }
 
 # These are all on base 0, so each is searched for overlaps with those before it.

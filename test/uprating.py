@@ -1,5 +1,5 @@
 #!/usr/bin/env python3
-# Follows the README's uprating and its correction, and then corrects the first of 5,000 years.
+# Follows the README's uprating and its corrections, and then corrects the first of 5,000 years.
 import pathlib
 import re
 import time
@@ -20,6 +20,10 @@ assert run("publish", "expanded").endswith("Already published as revision 4.\n")
 
 run("publish", DEMO / "correction.txt")
 assert allowances() == [12930, 13190, 13190]
+
+assert run("publish", DEMO / "to-next.txt").endswith("revision 6, rebased from 3 onto 5.\n")
+assert run("history").endswith("  allowance from 2027-01-01 to 2027-04-05 = 13000\n")
+assert allowances() == [13450, 13720, 13720]
 
 registry.revisions.clear()
 years = ["n from 2000-01-01 to 2000-12-31 = 0", "n from 2001-01-01 yearly until 7000 = n on 2000-12-31 + 1"]
