@@ -109,8 +109,9 @@ After `tmp/taxtable publish demo/to-next.txt`, the uprating carries on from 1300
 - Every set of bands that's calculated or read is in ascending order, by a check each time that one is made. That check accepts all bands that ascend and are in range.
 
 **What becomes of an amendment**
+- What's committed is the lines that were read, with each `to next` line ending just the day before the next change in the latest table, or having no end if there's none. So such a line only replaces the formula that was in force on its first day. The rules below apply to the lines with those ends.
 - A commit is only sent for an amendment that isn't in the history that was read, and that overlaps nothing there after its base. The base is taken on trust, as is each revision's list of its changes. The commit's pieces have passed the check below, against that history's latest table.
-- Given a base that exists, an amendment is "already published" exactly when a revision has it. Otherwise it stops for an overlap exactly when there is one. If there's none, it goes ahead whenever its pieces can be worked out and leave no gap. When they can be is only tested.
+- Given a base that exists, and for `to next` a history with no gap, an amendment is "already published" exactly when a revision has it, with the ends that it had then or would have now. Otherwise it stops for an overlap exactly when there is one. If there's none, it goes ahead whenever its pieces can be worked out and leave no gap. When they can be is only tested.
 - It only "changes nothing" if it overlaps nothing, and the latest table already has each of its formulas on all of their days.
 
 **Publishing**
@@ -138,6 +139,6 @@ Each revision that's read is checked against its fingerprint. To notice a regist
 ### Only tested
 - That an amendment is accepted or refused as it should be, circles included, and that its pieces don't overlap or repeat what's there. Long histories on old bases are compared with a slow model, in src/model.tests.
 - What a formula comes to, which test/formulas.py compares with Python's fractions.
-- Reading the files, and what's printed. That includes writing out yearly lines, refusing a date that's after its line's first day, and a review's list of what the new base passes over.
+- Reading the files, and what's printed. That includes writing out yearly lines, refusing a day that's defined twice or a yearly `to next`, refusing a date that's after its line's first day, and a review's list of what the new base passes over.
 - That publishing takes time in proportion to the table, which test/many_dates.py tries on twelve shapes of table.
 - That a publication happens once and whole, with lost replies, damaged parts, kills and authors racing. That also relies on the registry keeping to its protocol.

@@ -29,7 +29,17 @@ pub data Draft { author: Text, reason: Text, base: Size, lines: List<Line> }
 pub fn Draft.has_to_next(self) -> Bool { @lines.any(line => line.days is :to_next(_)) }
 
 // Whether the amendment says just what this does, but for where its `to next` lines end.
+pub spec fn Draft.agrees_with(self, amendment: Amendment) -> Bool {
+  @author == amendment.author
+    and @reason == amendment.reason
+    and @base == amendment.base
+    and @lines.size == amendment.changes.size
+    and every at, line in @lines { line.could_become(amendment.changes[at]) }
+}
+
 pub fn Draft.could_become(self, amendment: Amendment) -> Bool {
+  claim result == @agrees_with(amendment)
+
   if @author != amendment.author
       or @reason != amendment.reason
       or @base != amendment.base

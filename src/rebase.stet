@@ -56,10 +56,10 @@ spec fn fits(draft: Draft, published: History, number: Int) -> Bool {
 
 // Whether the revision has the draft, with the ends that it had then or would have now.
 spec fn is_own(revision: Revision, draft: Draft, published: History) -> Bool {
-  (amendment_onto(published, revision.number - 1, draft) returns then
-      and then == revision.amendment)
-    or (amendment_onto(published, published.revisions.size, draft) returns now
-      and now == revision.amendment)
+  draft.agrees_with(revision.amendment)
+    and any number in [revision.number - 1, published.revisions.size] {
+      amendment_onto(published, number, draft) returns amendment and amendment == revision.amendment
+    }
 }
 
 pub fn plan(published: History, draft: Draft) -> Plan {
@@ -69,17 +69,25 @@ pub fn plan(published: History, draft: Draft) -> Plan {
       and next.number == published.revisions.size + 1
   }
 
+  // Its lines are as they were written, and those that run to the next change end there.
+  claim if succeeds and result is :publish(next) {
+    published.table_at(published.revisions.size) returns current
+      and next_change.has_ends(next.amendment, draft, current)
+  }
+
   // The revision is worked out from the latest table, and readers will accept it.
   claim if succeeds and result is :publish(next) {
     carries_out(next.pieces, next.amendment, published) and published.is_next(next)
   }
 
-  // It only says that the amendment is published if it is, and then it always does.
+  // It only says that the amendment is published if it is, and then it always does. But a
+  // `to next` line has no ends to go by if the tables are damaged.
   claim if succeeds and result is :already_published(own) {
     is_own(own, draft, published) and published.revisions.has(own)
   }
 
   claim if draft.base <= published.revisions.size
+      and not (draft.has_to_next() and fails history.Damage(_))
       and any earlier in published.revisions { is_own(earlier, draft, published) } {
     succeeds and result is :already_published(_)
   }
@@ -108,6 +116,7 @@ pub fn plan(published: History, draft: Draft) -> Plan {
 
   // An overlap always stops for review, and an amendment that fits and has none always goes ahead.
   claim if draft.base <= published.revisions.size
+      and not (draft.has_to_next() and fails history.Damage(_))
       and (every earlier in published.revisions { not is_own(earlier, draft, published) })
       and amendment_onto(published, published.revisions.size, draft) returns amendment {
     if is_overlapped(published, amendment) {
@@ -147,6 +156,8 @@ pub fn plan(published: History, draft: Draft) -> Plan {
 // Returns what the draft comes to on that revision's table. Only a `to next` line needs the table,
 // which takes a while to build.
 fn amendment_onto(published: History, number: Int, draft: Draft) -> Amendment {
+  claim if succeeds { draft.agrees_with(result) }
+
   next_change.with_ends(
     draft,
     if draft.has_to_next() { published.table_at(number) } else { Table.empty() },
@@ -156,6 +167,18 @@ fn amendment_onto(published: History, number: Int, draft: Draft) -> Amendment {
 // A later revision can move the next change, so `amendment`, which has the latest ends, may not be
 // what an earlier run published.
 fn find_own(published: History, draft: Draft, amendment: Amendment) -> Revision? {
+  proved require amendment_onto(published, published.revisions.size, draft) returns now
+    and identical(now, amendment)
+  claim if succeeds and result is some(own) {
+    is_own(own, draft, published) and published.revisions.has(own)
+  }
+
+  claim if succeeds and result is none {
+    every revision in published.revisions { not is_own(revision, draft, published) }
+  }
+
+  claim succeeds or draft.has_to_next()
+
   for revision in published.revisions {
     // This spares building the table before every revision.
     if not draft.could_become(revision.amendment) { continue }
