@@ -109,17 +109,25 @@ After `tmp/taxtable publish demo/to-next.txt`, the uprating carries on from 1300
 - Every set of bands that's calculated or read is in ascending order, by a check each time that one is made. That check accepts all bands that ascend and are in range.
 
 **What becomes of an amendment**
-- What's committed is the lines that were read, with each `to next` line ending just the day before the next change in the latest table, or having no end if there's none. So such a line only replaces the formula that was in force on its first day. The rules below apply to the lines with those ends.
-- A commit is only sent for an amendment that isn't in the history that was read, and that overlaps nothing there after its base. The base is taken on trust, as is each revision's list of its changes. The commit's pieces have passed the check below, against that history's latest table.
-- Given a base that exists, and for `to next` a history with no gap, an amendment is "already published" exactly when a revision has it, with the ends that it had then or would have now. Otherwise it stops for an overlap exactly when there is one. If there's none, it goes ahead whenever its pieces can be worked out and leave no gap. When they can be is only tested.
+
+These go by the revisions that were read from the registry. Fetching all of them is only tested. An amendment's base is taken on trust, as is each revision's list of its changes.
+- What's committed is the lines that were read from the file, with pieces that have passed the check below against the latest table.
+- A committed `to next` line ends just the day before the next change in the latest table, or has no end if there's none. So it only replaces the formula that was in force on its first day. That includes any spans straight after it that have the same formula, even if they were published separately.
+- An amendment is never committed if a revision already has it with the same ends, or if it overlaps a revision after its base.
 - It only "changes nothing" if it overlaps nothing, and the latest table already has each of its formulas on all of their days.
+- If its base exists and the registry isn't damaged:
+  - It's "already published" exactly when a revision has it. Recognizing a `to next` line after the next change has moved is only tested.
+  - Otherwise, it stops for an overlap exactly when there is one.
+  - If there's none, it goes ahead whenever its pieces can be worked out, leave no gap and pass the check below. When that's so is only tested.
 
 **Publishing**
-- A commit is only sent after each of that revision's parts has been staged. The parts, joined in order, are its pieces, and the commit has its fingerprint, its amendment and the number of parts. The calls' addresses are only tested. `preview` never stages or commits, and `expand` never uses the network.
-- Publishing only reports a new revision if its commit was answered with 201, or it was read back. If it reports neither that nor a doubt, then each commit that it sent is known to have had no effect, or lost its number to another revision. Turning that into an exit code is only tested.
+- A commit is only sent after each of that revision's parts has been staged. The parts, joined in order, are its pieces, and the commit has its fingerprint, its amendment and the number of parts. The calls' addresses are only tested.
+- `preview` never stages or commits, and `expand` never uses the network.
+- `publish` only reports a new revision if its commit was answered with 201, or it was read back.
+- It only concludes that it published nothing if each commit that it tried was never sent, was turned away, or lost its number to another revision. "Turned away" is taken on trust from the reply, such as a 404, or a 503 with `Retry-After`. A gateway may send one of those after the commit was made, so check `history` after an exit 4 ([REVIEWS.md](REVIEWS.md), bug 1).
 
 **Reading back**
-- The history takes a revision exactly when it has the next number and matches its fingerprint, which covers all those before it. Adding one leaves the earlier ones as they were. That the fingerprint is the one in REGISTRY.md is only tested.
+- A revision from the registry is accepted exactly when it has the next number and matches its fingerprint. Accepting it leaves the earlier ones as they were. That a fingerprint covers the revision's contents and all the revisions before it, as REGISTRY.md says, is only tested.
 - The table at a revision is the pieces up to there, each laid over those before it. If it could be read once, it's the same whatever is added later. Decoding the registry's JSON is only tested.
 
 **Numbers**
@@ -139,6 +147,6 @@ Each revision that's read is checked against its fingerprint. To notice a regist
 ### Only tested
 - That an amendment is accepted or refused as it should be, circles included, and that its pieces don't overlap or repeat what's there. Long histories on old bases are compared with a slow model, in src/model.tests.
 - What a formula comes to, which test/formulas.py compares with Python's fractions.
-- Reading the files, and what's printed. That includes writing out yearly lines, refusing a day that's defined twice or a yearly `to next`, refusing a date that's after its line's first day, and a review's list of what the new base passes over.
-- That publishing takes time in proportion to the table, which test/many_dates.py tries on twelve shapes of table.
+- Reading the files, what's printed and the exit codes. That includes writing out yearly lines, refusing a day that's defined twice or a yearly `to next`, refusing a date that's after its line's first day, and a review's list of what the new base passes over.
+- That publishing takes time in proportion to the table, which test/many_dates.py tries on twelve shapes of table. None of those has more than a few revisions, and with thousands it takes much longer (REVIEWS.md, bug 2).
 - That a publication happens once and whole, with lost replies, damaged parts, kills and authors racing. That also relies on the registry keeping to its protocol.
