@@ -13,7 +13,12 @@ pub shared type FakeRegistry {
   is_discarding: Bool = false,
   damage: (Text, Text)? = none,
   confirmation: Int? = none,
+  outage: Outage? = none,
+  is_down: Bool = false,
 }
+
+// The registry goes down during a commit, and a gateway answers that and every later call.
+pub data Outage { is_committed: Bool, to_commit: FakeResponse, afterward: FakeResponse }
 
 pub fn FakeRegistry.new() -> FakeRegistry { FakeRegistry {} }
 
@@ -22,6 +27,8 @@ pub FakeRegistry is Peers {
     if request.header("authorization") != "Bearer placeholder-token" {
       return FakeResponse { status: 401 }
     }
+
+    if @is_down and @outage is some(outage) { return outage.afterward }
 
     match request.route {
       ["GET", "revisions"] => {
@@ -38,6 +45,12 @@ pub FakeRegistry is Peers {
 
         @staged["{fingerprint}/{part}"] = body
         FakeResponse { status: 204 }
+      }
+      ["PUT", "revisions", number] if @outage is some(outage) => {
+        Outage { is_committed, to_commit, .. } = copy outage
+        if is_committed { _ = @commit(number, request) }
+        @is_down = true
+        to_commit
       }
       ["PUT", "revisions", number] => FakeResponse { status: @commit(number, request) }
       else => panic("the protocol has no such call")
@@ -96,6 +109,13 @@ pub fn FakeRegistry.race_next_commit(edit self) { @racing = @revisions.pop() }
 pub fn FakeRegistry.discard_next_stage(edit self) { @is_discarding = true }
 
 pub fn FakeRegistry.confirm_next_commit_with(edit self, status: Int) { @confirmation = status }
+
+pub fn FakeRegistry.go_down_at_next_commit(edit self, outage: Outage) { @outage = outage }
+
+pub fn FakeRegistry.come_back(edit self) {
+  @outage = none
+  @is_down = false
+}
 
 pub fn FakeRegistry.add(edit self, revision: Str) { @revisions.push(revision) }
 

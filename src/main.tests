@@ -2,10 +2,10 @@
 import json
 import tasks
 import server/scenarios {
-  Behavior, CommandResult, Peers, peer_address, run_command, set_peer, set_peer_behavior, wait,
-  write_file,
+  Behavior, CommandResult, FakeResponse, Peers, peer_address, run_command, set_peer,
+  set_peer_behavior, wait, write_file,
 }
-import ./fake_registry { FakeRegistry }
+import ./fake_registry { FakeRegistry, Outage }
 import ./fixtures { amendment_text, dated, draft, first_budget }
 import ./recalculate
 import ./tables { Table }
@@ -252,6 +252,7 @@ fn income_tax() -> Text {
   row.cut_text(" = ").0.split_text("  ").last() else panic("a row has cells")
 }
 
+const demo_opening: [u8] = embed "../demo/opening.txt"
 const raise_allowance = "allowance from 2027-01-01 = 11000"
 const widen_band = "band_width from 2027-01-01 = 35000"
 
@@ -381,6 +382,28 @@ test "a commit that lands late is reported as in doubt, and isn't repeated" {
 
     wait(1m)
     expect last_line(run_command("publish Bob")) == "Already published as revision 2."
+  })
+}
+
+fn gateway_reply(status: Int, retry_after: Int?) -> FakeResponse {
+  seconds = retry_after else return FakeResponse { status }
+  FakeResponse { status, headers: [("retry-after", "{seconds}")] }
+}
+
+fn is_in_doubt(result: CommandResult) -> Bool {
+  result.exit_code == 5 and result.stderr.contains("It may have been published.")
+}
+
+test "a commit that's made just as a gateway takes over is in doubt, and is found later" {
+  with_registry(() => {
+    write_file("Ann", demo_opening)
+    reply = gateway_reply(each(503, 404), 300)
+    Peers.go_down_at_next_commit(Outage { is_committed: true, to_commit: reply, afterward: reply })
+    expect is_in_doubt(run_command("publish Ann"))
+
+    Peers.come_back()
+    again = run_command("publish Ann")
+    expect again.exit_code == 0 and last_line(again) == "Already published as revision 1."
   })
 }
 
