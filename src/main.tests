@@ -407,6 +407,42 @@ test "a commit that's made just as a gateway takes over is in doubt, and is foun
   })
 }
 
+type Unconfirmed = Int where 200 <= it <= 599 and it != 201
+type Unreadable = Int where 300 <= it <= 599
+
+test "whatever a commit's reply says, it's in doubt if the revisions then can't be read" (
+  is_committed: Bool,
+  to_commit: (Unconfirmed, u16?),
+  afterward: (Unreadable, u16?),
+) {
+  with_registry(() => {
+    write("Ann", 0, raise_allowance)
+    Peers.go_down_at_next_commit(Outage {
+      is_committed,
+      to_commit: gateway_reply(to_commit.0, to_commit.1),
+      afterward: gateway_reply(afterward.0, afterward.1),
+    })
+
+    expect is_in_doubt(run_command("publish Ann"))
+  })
+}
+
+test "a commit that was sent once is in doubt, even if trying it again gets no connection" {
+  with_registry(() => {
+    write("Ann", 0, raise_allowance)
+    reply = gateway_reply(each(429, 503), 10)
+    Peers.go_down_at_next_commit(Outage { is_committed: true, to_commit: reply, afterward: reply })
+    (result, _) = tasks.all(
+      () => run_command("publish Ann"),
+      () => {
+        wait(5s)
+        set_peer("registry", :down)
+      },
+    )
+    expect is_in_doubt(result)
+  })
+}
+
 test "whatever fails, an amendment is published once, and the exit code is truthful" {
   with_registry(() => {
     seed([first_budget])
