@@ -12,6 +12,7 @@
 6. An amendment is published whole or not at all, and never twice.
 7. What was published earlier can always be read back unchanged.
 8. A `to next` line never replaces a change that's scheduled to begin after its first day.
+9. Where a commit was sent but not confirmed, and the revisions can't be read to settle it, `publish` never says that it published nothing.
 
 ## Other rules that a user would notice
 - A formula is calculated exactly, and its result is rounded once to six places, with ties going away from 0. Other formulas use that rounded result. Numbers go up to about 9 trillion, and brackets 499 deep.

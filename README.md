@@ -124,7 +124,7 @@ These go by the revisions that were read from the registry. Fetching all of them
 - A commit is only sent after each of that revision's parts has been staged. The parts, joined in order, are its pieces, and the commit has its fingerprint, its amendment and the number of parts. The calls' addresses are only tested.
 - `preview` never stages or commits, and `expand` never uses the network.
 - `publish` only reports a new revision if its commit was answered with 201, or it was read back.
-- It only concludes that it published nothing if each commit that it tried was never sent, was turned away, or lost its number to another revision. "Turned away" is taken on trust from the reply, such as a 404, or a 503 with `Retry-After`. A gateway may send one of those after the commit was made, so check `history` after an exit 4 ([REVIEWS.md](REVIEWS.md), bug 1).
+- It only concludes that it published nothing if each commit that it tried was never sent, lost its number to another revision, or was turned away and then wasn't among the revisions. So if those can't be read, a refusal is never enough. That a commit which was turned away can't still land later is taken on trust.
 
 **Reading back**
 - A revision from the registry is accepted exactly when it has the next number and matches its fingerprint. Accepting it leaves the earlier ones as they were. That a fingerprint covers the revision's contents and all the revisions before it, as REGISTRY.md says, is only tested.

@@ -3,7 +3,7 @@ import error
 import ./amendment { Draft }
 import ./history { History, Revision }
 import ./rebase { Plan }
-import ./registry { Registry }
+import ./registry { Registry, Unconfirmed }
 
 // The commit may have taken effect, or may yet.
 pub data InDoubt { cause: error.Error }
@@ -40,18 +40,29 @@ pub fn publish(remote: Registry, edit published: History, draft: Draft) -> Plan 
   // Unless it reports a revision or a doubt, none of its commits has taken effect, or ever can.
   claim if not (succeeds and result is :publish(_)) and not fails InDoubt(_) {
     not Registry.commit returned _
-      and every Registry.commit(_, sent, _) failed cause {
-        cause.had_no_effect() or lost_its_number(sent, published)
+      and every Registry.commit(_, sent, _) failed commit {
+        not commit.was_sent
+          or lost_its_number(sent, published)
+          or (commit.cause.had_no_effect() and published.revisions.size < sent.number)
       }
+  }
+
+  // If the revisions can't be read, it doesn't take a reply's word for that.
+  claim if fails and not fails InDoubt(_) and Registry.catch_up failed _ {
+    every Registry.commit(_, sent, _) failed commit {
+      not commit.was_sent or lost_its_number(sent, published)
+    }
   }
 
   // This only repeats when a colleague has published, so it needs no limit.
   loop {
+    invariant every Registry.commit(_, sent, _) failed _ { lost_its_number(sent, published) }
+
     plan = rebase.plan(published, draft)
     :publish(revision) = plan else return plan
     parts = remote.stage(revision)
-    remote.commit(revision, parts) catch cause {
-      if not was_committed(remote, edit published, revision, cause) { continue }
+    remote.commit(revision, parts) catch commit {
+      if not was_committed(remote, edit published, revision, commit) { continue }
     }
 
     return plan
@@ -64,10 +75,12 @@ fn was_committed(
   remote: Registry,
   edit published: History,
   revision: Revision,
-  cause: error.Error,
+  commit: Unconfirmed,
 ) -> Bool {
+  Unconfirmed { cause, was_sent } = commit
   remote.catch_up(edit published) catch later {
-    if cause.had_no_effect() { fail later }
+    is_theirs = published.revisions.get(revision.number - 1) is some(taken) and taken != revision
+    if not was_sent or (cause.had_no_effect() and is_theirs) { fail later }
     fail InDoubt { cause }
   }
 

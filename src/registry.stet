@@ -80,9 +80,13 @@ fn Registry.stage_part(self, fingerprint: Str, at: Int, part: [Piece]) {
 
 data Commit is Json { fingerprint: Text, amendment: Amendment, parts: Int }
 
+// A commit wasn't answered with 201. If any try was sent, it may still have been made, since a
+// gateway can answer in the registry's place.
+pub data Unconfirmed { cause: error.Error, was_sent: Bool }
+
 // Publishes the staged pieces together. The registry refuses if the revision's number is taken.
 pub fn Registry.commit(self, revision: Revision, parts: Int) {
-  claim before web.Client.request(_, _, call) {
+  claim before web.Client.send(_, _, call) {
     call.method == "PUT"
       and call.body is :json(sent)
       and sent == json.encode(Commit {
@@ -94,16 +98,33 @@ pub fn Registry.commit(self, revision: Revision, parts: Int) {
 
   // It only succeeds if the registry says that it has added the revision.
   claim if succeeds {
-    last web.Client.request returned reply and reply.status == 201
+    last web.SendResult.require_success returned reply and reply.status == 201
+  }
+
+  claim if fails Unconfirmed(commit) and not commit.was_sent {
+    every web.Client.send(api, _, _) returned tried {
+      api.retry is none and not tried.admits_sending()
+    }
   }
 
   body =
     json.encode(Commit { fingerprint: revision.fingerprint, amendment: revision.amendment, parts })
   call = web.Request { method: "PUT", body: :json(body) }
-  status = @api.request("/revisions/{revision.number}", call).status
+
+  // The client's own retries would report a 429 and then a failed connection as never sent.
+  once = web.Client { ..@api, retry: none }
+  var was_sent = false
+  outcome = web.with_retries(call, web.Retry { keep_last_response: true }, () => {
+    tried = once.send("/revisions/{revision.number}", call)
+    if tried is not :not_sent(_) | :invalid(_) { was_sent = true }
+    tried
+  })
+
+  reply = outcome.require_success(call) catch cause { fail Unconfirmed { cause, was_sent } }
 
   // Any other success may have come from a gateway, so the history has to settle it.
-  if status != 201 {
-    fail error.outcome_unknown("the reply was {status}, not 201", :other, :peer)
+  if reply.status != 201 {
+    cause = error.outcome_unknown("the reply was {reply.status}, not 201", :other, :peer)
+    fail Unconfirmed { cause, was_sent }
   }
 }
