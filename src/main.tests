@@ -245,6 +245,11 @@ test "a faulty amendment is explained" {
 
 fn last_line(result: CommandResult) -> Text { result.stdout.lines().last() else "" }
 
+fn publish_lines(author: Str, base: Int, changes: Str) -> CommandResult {
+  write(author, base, changes)
+  run_command("publish {author}")
+}
+
 // Returns what the table says of income tax in 2027.
 fn income_tax() -> Text {
   shown = run_command("show --on 2027-06-01").stdout
@@ -690,6 +695,20 @@ test "two `to next` lines at once never replace each other, and neither is publi
     listed = run_command("history")
     expect authors.map(author => run_command("publish {author}").exit_code) == codes
     expect run_command("history") == listed
+  })
+}
+
+test "adding a forgotten `to next` stops for review, unless no change was scheduled" {
+  with_registry(() => {
+    write_file("opening", demo_opening)
+    expect run_command("publish opening").exit_code == 0
+    expect publish_lines("Ann", 1, "basic_rate from 2026-10-01 = 19%").exit_code == 0
+    mended = publish_lines("Ann", 1, "basic_rate from 2026-10-01 to next = 19%")
+    expect mended.exit_code == 3 and mended.stderr.contains("changed by Ann, in revision 2\n")
+
+    expect publish_lines("Ann", 2, "allowance from 2026-10-01 = 13000").exit_code == 0
+    same = publish_lines("Ann", 2, "allowance from 2026-10-01 to next = 13000")
+    expect same.exit_code == 0 and last_line(same) == "Already published as revision 3."
   })
 }
 
