@@ -54,12 +54,11 @@ spec fn fits(draft: Draft, published: History, number: Int) -> Bool {
     and before.with_pieces(pieces) returns _
 }
 
-// Whether the revision has the draft, with the ends that it had then or would have now.
+// Whether the revision has the draft, with the ends from the table that it went onto.
 spec fn is_own(revision: Revision, draft: Draft, published: History) -> Bool {
   draft.agrees_with(revision.amendment)
-    and any number in [revision.number - 1, published.revisions.size] {
-      amendment_onto(published, number, draft) returns amendment and amendment == revision.amendment
-    }
+    and amendment_onto(published, revision.number - 1, draft) returns amendment
+    and amendment == revision.amendment
 }
 
 pub fn plan(published: History, draft: Draft) -> Plan {

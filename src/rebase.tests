@@ -139,10 +139,10 @@ test "a `to next` line that's run again is recognized, wherever the next change 
   expect plan(published, ours) == :already_published(published.revisions[2])
 }
 
-test "a line with a typed end only counts as the `to next` line while that end would be found" {
+test "a line with a typed end doesn't count as a `to next` line that would have run further" {
   var published = after_bob("allowance from 2026-07-01 to 2026-08-31 = 11000")
   ours = draft("Bob", 1, from_july)
-  expect plan(published, ours) == :already_published(published.revisions[1])
+  expect plan(published, ours) fails Review.overlaps(_, _)
 
   publish(edit published, draft("Cy", 2, "allowance from 2026-01-01 = 9000"))
   expect plan(published, ours) fails Review.overlaps(_, _)
@@ -190,9 +190,7 @@ fn Record.outcome_of(self, proposal: Proposal) -> Outcome {
   revisions = List.filled_by(latest, at => @edits_onto(at, @accepted[at]))
   for at, earlier in revisions {
     if @accepted[at].base == proposal.base
-        and [at, latest].any(
-          number => model.written(earlier) == model.written(@edits_onto(number, proposal))
-        ) {
+        and model.written(earlier) == model.written(@edits_onto(at, proposal)) {
       return :repeated
     }
   }
@@ -256,6 +254,11 @@ fn Record.any_proposal(self, edit rng: random.Rng, has_to_next: Bool) -> Proposa
   base = max(@accepted.size - rng.below(4), 0)
   if rng.below(10) == 0 { return earlier }
   if rng.below(10) == 0 { return Proposal { ..@accepted[@accepted.size - 1], base } }
+
+  // An author runs a published file again, with `to next` in place of its ends.
+  if has_to_next and rng.below(10) == 0 {
+    return Proposal { ..earlier, edits: [], to_next: earlier.edits + earlier.to_next }
+  }
 
   loop {
     edits = model.without_collisions(List.filled_by(1 + rng.below(3), _ => any_edit(edit rng)))
