@@ -110,13 +110,13 @@ After `tmp/taxtable publish demo/to-next.txt`, the uprating carries on from 1300
 
 **What becomes of an amendment**
 
-These go by the revisions that were read from the registry. Fetching all of them is only tested. An amendment's base is taken on trust, as is each revision's list of its changes.
+These go by the revisions that were read from the registry. Fetching all of them is only tested. An amendment's base is taken on trust, as is each revision's list of its changes, and that it comes after its base.
 - What's committed is the lines that were read from the file, with pieces that have passed the check below against the latest table.
 - A committed `to next` line ends just the day before the next change in the latest table, or has no end if there's none. So it only replaces the formula that was in force on its first day. That includes any spans straight after it that have the same formula, even if they were published separately.
 - An amendment is never committed if a revision already has it with the same ends, or if it overlaps a revision after its base.
 - It only "changes nothing" if it overlaps nothing, and the latest table already has each of its formulas on all of their days.
 - If its base exists and the registry isn't damaged:
-  - It's "already published" exactly when a revision has it. Recognizing a `to next` line after the next change has moved is only tested.
+  - It's "already published" exactly when a revision has it, with the ends from the table that this revision went onto. Finding the ends in that older table is only tested.
   - Otherwise, it stops for an overlap exactly when there is one.
   - If there's none, it goes ahead whenever its pieces can be worked out, leave no gap and pass the check below. When that's so is only tested.
 

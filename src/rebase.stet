@@ -99,11 +99,18 @@ pub fn plan(published: History, draft: Draft) -> Plan {
       and every change in amendment.changes { audit.is_in_force(change, current) }
   }
 
-  // Nothing is published twice, or over a change that its author hasn't seen.
+  // Nothing is published over a change that its author hasn't seen.
   claim if succeeds and result is :publish(next) {
     every earlier in published.revisions {
+      earlier.number <= draft.base or not overlap(next.amendment, earlier.amendment)
+    }
+  }
+
+  // Nothing is published twice. A `to next` line relies on each revision coming after its base.
+  claim if succeeds and result is :publish(next) {
+    next.amendment.base < next.number and every earlier in published.revisions {
       earlier.amendment != next.amendment
-        and (earlier.number <= draft.base or not overlap(next.amendment, earlier.amendment))
+        or (draft.has_to_next() and earlier.number <= earlier.amendment.base)
     }
   }
 
@@ -134,9 +141,9 @@ pub fn plan(published: History, draft: Draft) -> Plan {
   }
 
   // This comes first, or an amendment that's run again would overlap with itself.
-  amendment = amendment_onto(published, latest, draft)
-  if find_own(published, draft, amendment) is some(own) { return :already_published(own) }
+  if find_own(published, draft) is some(own) { return :already_published(own) }
 
+  amendment = amendment_onto(published, latest, draft)
   overlaps = find_overlaps(amendment, published.revisions[amendment.base..])
   if overlaps.last() is some(newest) {
     to_review = copy published.revisions[amendment.base..newest.revision]
@@ -163,11 +170,8 @@ fn amendment_onto(published: History, number: Int, draft: Draft) -> Amendment {
   )
 }
 
-// A later revision can move the next change, so `amendment`, which has the latest ends, may not be
-// what an earlier run published.
-fn find_own(published: History, draft: Draft, amendment: Amendment) -> Revision? {
-  proved require amendment_onto(published, published.revisions.size, draft) returns now
-    and identical(now, amendment)
+// The next change may have moved since an earlier run, even by that run's own revision.
+fn find_own(published: History, draft: Draft) -> Revision? {
   claim if succeeds and result is some(own) {
     is_own(own, draft, published) and published.revisions.has(own)
   }
@@ -181,8 +185,7 @@ fn find_own(published: History, draft: Draft, amendment: Amendment) -> Revision?
   for revision in published.revisions {
     // This spares building the table before every revision.
     if not draft.could_become(revision.amendment) { continue }
-    if revision.amendment == amendment
-        or revision.amendment == amendment_onto(published, revision.number - 1, draft) {
+    if revision.amendment == amendment_onto(published, revision.number - 1, draft) {
       return revision
     }
   }
