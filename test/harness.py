@@ -1,6 +1,9 @@
 """Runs the built program, $PROGRAM, against the demo's registry on $PORT."""
+import hashlib
+import json
 import os
 import pathlib
+import resource
 import subprocess
 import sys
 import threading
@@ -23,8 +26,32 @@ def run(*arguments, exit_code=0):
     return result.stdout + result.stderr
 
 
+def cpu_seconds(*arguments):
+    """Returns the program's own time, which a busy machine hardly changes."""
+    before = resource.getrusage(resource.RUSAGE_CHILDREN)
+    run(*arguments)
+    after = resource.getrusage(resource.RUSAGE_CHILDREN)
+    return after.ru_utime + after.ru_stime - before.ru_utime - before.ru_stime
+
+
 def write_amendment(author, base, changes):
     """Returns the name of the file."""
     lines = [f"author: {author}", "reason: Test", f"base: {base}", *changes]
     pathlib.Path(author).write_text("\n".join(lines))
     return author
+
+
+def add_revision(lines, reason="Test"):
+    """Puts a revision straight into the registry. Each line is (name, first day, last day, number)."""
+    changes, pieces = [], []
+    for name, first, last, number in lines:
+        days = {"name": name, "period": {"first": str(first), "last": str(last)}}
+        changes.append(days | {"formula": str(number)})
+        pieces.append(days | {"entry": {"formula": str(number), "value": {"amount": str(number)}}})
+    base = len(registry.revisions)
+    amendment = {"author": "Ann", "reason": reason, "base": base, "changes": changes}
+    previous = registry.revisions[-1]["fingerprint"] if base else ""
+    contents = [json.dumps(each, separators=(",", ":")) for each in (amendment, pieces)]
+    fingerprint = hashlib.sha256("\n".join([previous, *contents]).encode()).hexdigest()
+    registry.revisions.append(
+        {"number": base + 1, "fingerprint": fingerprint, "amendment": amendment, "pieces": pieces})

@@ -2,19 +2,10 @@
 # Amends tables in which each value changes on dates of its own, as towns' rates do.
 import datetime
 import random
-import resource
-from harness import registry, run, write_amendment
+from harness import cpu_seconds, registry, write_amendment
 
 random.seed(1)
 START = datetime.date(1995, 1, 1)
-
-
-def cpu_seconds(*arguments):
-    """Returns the program's own time, which a busy machine hardly changes."""
-    before = resource.getrusage(resource.RUSAGE_CHILDREN)
-    run(*arguments)
-    after = resource.getrusage(resource.RUSAGE_CHILDREN)
-    return after.ru_utime + after.ru_stime - before.ru_utime - before.ru_stime
 
 
 def publish(changes, base):
