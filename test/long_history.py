@@ -1,6 +1,7 @@
 #!/usr/bin/env python3
 # Compares a history of very many revisions with the same rates in one.
 import datetime
+import random
 from harness import add_revision, cpu_seconds, registry, write_amendment
 
 COUNT = 50_000
@@ -30,9 +31,15 @@ def seconds_with(revisions):
 
 numbers = range(1, COUNT + 1)
 single_days = [rates(day(n), day(n) if n < COUNT else NO_END, n) for n in numbers]
+shuffled = random.Random(1).sample(single_days, COUNT)
 
 HISTORIES = {
     "each day's rates have no end": [rates(day(n), NO_END, n) for n in numbers],
+    "each revision adds the day after": single_days,
+    "each revision adds the day before": single_days[::-1],
+    "the days are corrected in any order": [rates(day(1), NO_END, 0), *shuffled],
+    "each revision lies inside the one before":
+        [rates(day(n), day(COUNT + 1 - n), n) for n in numbers[:COUNT // 2]],
 }
 
 in_one = seconds_with([sorted(line for lines in single_days for line in lines)])
