@@ -2,7 +2,7 @@
 import json { Json }
 import ./calendar { Day, Period }
 import ./formula { Formula, Name, Value }
-import ./timeline { Timeline }
+import ./timeline { Span, Timeline }
 
 // A definition, and what it came to when it was published.
 pub data Entry { formula: Formula, value: Value }
@@ -195,5 +195,32 @@ fn splice_all(edit line: Timeline<Entry>, pieces: [Piece]) {
     }
   }
 
-  for piece in pieces { line.splice(piece.period, piece.entry) }
+  spans = pieces.map(piece => Span { period: piece.period, item: piece.entry })
+  proof pieces_lie_as_spans(pieces, spans)
+  line = timeline.layered(spans).over(line)
+}
+
+proof fn pieces_lie_as_spans(pieces: [Piece], spans: [Span<Entry>]) {
+  require spans.size == pieces.size
+  require every at, piece in pieces {
+    spans[at].period == piece.period and identical(spans[at].item, piece.entry)
+  }
+
+  claim every day: Day {
+    pieces.any(piece => piece.period.has(day)) or timeline.top_on(spans, day) is none
+  }
+
+  claim every name: Name {
+    if pieces.all(piece => piece.name == name) {
+      every day: Day {
+        every beneath: Entry? {
+          identical(laid_over(beneath, pieces, name, day), timeline.top_on(spans, day) else beneath)
+        }
+      }
+    }
+  }
+
+  if pieces.size > 0 {
+    pieces_lie_as_spans(pieces[..pieces.size - 1], spans[..spans.size - 1])
+  }
 }

@@ -127,6 +127,60 @@ fn Timeline.cut_after<T: Copy + Owned>(edit self, day: Day) {
   }
 }
 
+// What's in force on a day, once the spans are laid over each other in order.
+pub spec fn top_on<T: Copy>(spans: [Span<T>], day: Day) -> T? {
+  top = spans.last() else return none
+  if top.period.has(day) { top.item } else { top_on(spans[..spans.size - 1], day) }
+}
+
+// A splice may move every later span, so more than this many are laid in halves.
+const most_to_splice = 256
+
+// Lays each span over those before it. It's quick whatever order their days are in.
+pub fn layered<T: Copy + Owned>(spans: [Span<T>]) -> Timeline<T> {
+  claim every day: Day { identical(result.on(day), top_on(spans, day)) }
+
+  if spans.size > most_to_splice {
+    half = spans.size / 2
+    proof later_spans_are_on_top(spans, half)
+    return layered(spans[half..]).over(layered(spans[..half]))
+  }
+
+  var line = Timeline<T>.empty()
+  for span in spans { line.splice(span.period, span.item) }
+  line
+}
+
+proof fn later_spans_are_on_top<T: Copy>(spans: [Span<T>], at: Int) {
+  require 0 <= at <= spans.size
+  claim every day: Day {
+    identical(top_on(spans, day), top_on(spans[at..], day) else top_on(spans[..at], day))
+  }
+}
+
+// Returns this timeline, with `beneath` in force on the days that it doesn't cover.
+pub fn Timeline.over<T: Copy + Owned>(self, beneath: Timeline<T>) -> Timeline<T> {
+  claim every day: Day { identical(result.on(day), @on(day) else beneath.on(day)) }
+
+  var both = Timeline<T>.empty(), first = calendar.start_of_time
+  loop {
+    invariant every day: Day {
+      identical(both.on(day), if day < first { @on(day) else beneath.on(day) } else { none })
+    }
+
+    var last = @steady_until(first)
+    if @on(first) is some(item) {
+      both.splice(Period { first, last }, item)
+    } else {
+      last = min(last, beneath.steady_until(first))
+      if beneath.on(first) is some(item) { both.splice(Period { first, last }, item) }
+    }
+
+    if last == calendar.end_of_time { return both }
+    first = last + 1
+  }
+}
+
 // Each span begins on the day after the one before it ends.
 pub spec fn Timeline.is_unbroken(self) -> Bool {
   every at in 1..@spans.size { @spans[at - 1].period.last + 1 == @spans[at].period.first }

@@ -1,3 +1,4 @@
+import random
 import ./fixtures { day, period }
 
 fn lines(timeline: Timeline<Int>) -> List<Text> {
@@ -44,4 +45,21 @@ test "a timeline agrees with a list that has an item for each day" (changes: [(F
     has_gap = model.split_where(each_item => each_item == -1).count(run => run.size > 0) > 1
     expect (timeline.first_gap() is not none) == has_gap
   }
+}
+
+test "laying spans all at once cuts them just as splicing each in turn does" (seed: u64) {
+  var rng = random.new(seed), spans = List<Span<Int>>(), spliced = Timeline<Int> {}
+  for _ in 0..rng.below(5 * most_to_splice) {
+    start = rng.below(2000)
+    days = Period {
+      first: if rng.below(500) == 0 { calendar.start_of_time } else { Day(start) },
+      last: if rng.below(500) == 0 { calendar.end_of_time } else { Day(start + rng.below(9)) },
+    }
+
+    span = Span { period: days, item: rng.below(3) }
+    spliced.splice(span.period, span.item)
+    spans.push(span)
+  }
+
+  expect layered(spans) == spliced
 }
