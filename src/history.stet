@@ -4,6 +4,7 @@ import json { Json }
 import sha256
 import ./amendment { Amendment }
 import ./calendar { Day }
+import ./coverage { Coverage }
 import ./formula { Name }
 import ./tables { Entry, Piece, Table }
 
@@ -112,19 +113,51 @@ pub fn History.table_at(self, number: Int) -> Table {
   replay(@revisions[..number])
 }
 
+// Whether the gap's days have no entry after these revisions, and the days on either side do.
+spec fn leaves_gap(revisions: [Revision], gap: tables.Gap) -> Bool {
+  calendar.start_of_time < gap.period.first
+    and gap.period.last < calendar.end_of_time
+    and every day: Day {
+      if Int(gap.period.first) - 1 <= Int(day) <= Int(gap.period.last) + 1 {
+        (entry_after(revisions, gap.name, day) is none) == gap.period.has(day)
+      }
+    }
+}
+
+// A table for each revision in turn would take too long, so this lays all of their pieces at once.
 fn replay(revisions: [Revision]) -> Table {
   claim if succeeds { adds_up_to(revisions, result) }
-
-  var current = Table.empty()
-  for at, revision in revisions {
-    invariant adds_up_to(revisions[..at], current)
-
-    current = current.with_pieces(revision.pieces) catch gap {
-      fail Damage.gap(revision.number, gap)
-    }
+  claim if fails Damage(:gap(_, gap)) {
+    any at in 0..revisions.size { leaves_gap(revisions[..at + 1], gap) }
   }
 
-  current
+  var covered = Coverage.empty(), pieces = List<Piece>()
+  for at, revision in revisions {
+    invariant every name: Name {
+      every day: Day {
+        identical(
+          tables.laid_over(none, pieces, name, day),
+          entry_after(revisions[..at], name, day),
+        )
+      }
+    }
+
+    invariant every name: Name {
+      every day: Day {
+        covered.has(name, day) == (entry_after(revisions[..at], name, day) is not none)
+      }
+    }
+
+    covered.add(revision.pieces) catch gap {
+      prove leaves_gap(revisions[..at + 1], gap)
+      fail Damage.gap(revision.number, gap)
+    }
+
+    proof tables.laid_in_turn(pieces, revision.pieces)
+    pieces.extend(revision.pieces)
+  }
+
+  Table.empty().with_pieces(pieces) catch _ { panic("the last revision left no gap") }
 }
 
 // Whether this has all the revisions of `earlier`, unchanged, and perhaps more after them.
@@ -137,6 +170,8 @@ pub spec fn History.extends(self, earlier: History) -> Bool {
 pub proof fn reads_back_unchanged(earlier: History, later: History, number: Int) {
   require later.extends(earlier), 0 <= number <= earlier.revisions.size
   claim if earlier.table_at(number) returns was { identical(later.table_at(number), was) }
+
+  prove identical(later.revisions[..number], earlier.revisions[..number])
 }
 
 // Readers of a revision get the table before it with its pieces spliced in, which is the table that

@@ -24,6 +24,41 @@ test "a backdated revision leaves the earlier table as it was" {
   }
 }
 
+type FewDays = Int where 0 <= it < 8
+
+test "each table, or the first gap, is what comes of splicing the revisions in turn" (
+  revisions: List<List<(Bool, FewDays, FewDays)>>,
+) {
+  var history = History.empty(), spliced = Table.empty()
+  for base, drawn in revisions {
+    written = formula.parse("{base}")
+    pieces = drawn.map(((is_rate, a, b)) => Piece {
+      name: if is_rate { "rate" } else { "other" },
+      period: calendar.Period { first: Day(min(a, b)), last: Day(max(a, b)) },
+      entry: Entry { formula: written, value: written.calculate(Map()) },
+    })
+
+    history.add(history.next(dated("Ann", base, first_budget), pieces))
+    spliced = spliced.with_pieces(pieces) catch gap {
+      // A later revision can't mend it.
+      filler = Piece { ..pieces[0], name: gap.name, period: calendar.all_time }
+      history.add(history.next(dated("Ann", base + 1, first_budget), [filler]))
+      for number in [base + 1, base + 2] {
+        _ = history.table_at(number) catch damage {
+          expect damage == :gap(base + 1, gap)
+          continue
+        }
+
+        expect false
+      }
+
+      return
+    }
+
+    expect history.table_at(base + 1) == spliced
+  }
+}
+
 test "a revision that's altered, skipped or from another history is refused" {
   [first, second] = two_revisions().revisions else panic("there are two")
   var copied = History.empty()

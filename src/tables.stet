@@ -99,9 +99,24 @@ pub spec fn Piece.defines(self, name: Name, day: Day) -> Bool { @name == name an
 
 // A value's entry on a day, once `pieces` are laid in order over the entry `beneath`.
 pub spec fn laid_over(beneath: Entry?, pieces: [Piece], name: Name, day: Day) -> Entry? {
+  claim (result is not none) == (beneath is not none or is_replaced(pieces, name, day))
+
   top = pieces.last() else return beneath
   if top.defines(name, day) { return top.entry }
   laid_over(beneath, pieces[..pieces.size - 1], name, day)
+}
+
+pub proof fn laid_in_turn(earlier: [Piece], later: [Piece]) {
+  claim every name: Name {
+    every day: Day {
+      identical(
+        laid_over(none, earlier + later, name, day),
+        laid_over(laid_over(none, earlier, name, day), later, name, day),
+      )
+    }
+  }
+
+  if later.size > 0 { laid_in_turn(earlier, later[..later.size - 1]) }
 }
 
 spec fn is_replaced(pieces: [Piece], name: Name, day: Day) -> Bool {

@@ -140,7 +140,8 @@ const most_to_splice = 256
 pub fn layered<T: Copy + Owned>(spans: [Span<T>]) -> Timeline<T> {
   claim every day: Day { identical(result.on(day), top_on(spans, day)) }
 
-  if spans.size > most_to_splice {
+  // If they end in order, there are never any later spans to move.
+  if spans.size > most_to_splice and not spans.map(span => span.period.last).is_sorted() {
     half = spans.size / 2
     proof later_spans_are_on_top(spans, half)
     return layered(spans[half..]).over(layered(spans[..half]))
@@ -159,8 +160,12 @@ proof fn later_spans_are_on_top<T: Copy>(spans: [Span<T>], at: Int) {
 }
 
 // Returns this timeline, with `beneath` in force on the days that it doesn't cover.
-pub fn Timeline.over<T: Copy + Owned>(self, beneath: Timeline<T>) -> Timeline<T> {
-  claim every day: Day { identical(result.on(day), @on(day) else beneath.on(day)) }
+pub fn Timeline.over<T: Copy + Owned>(take self, beneath: Timeline<T>) -> Timeline<T> {
+  claim every day: Day {
+    identical(result.on(day), (old self).on(day) else beneath.on(day))
+  }
+
+  if beneath.spans.is_empty() { return self }
 
   var both = Timeline<T>.empty(), first = calendar.start_of_time
   loop {
