@@ -698,6 +698,43 @@ test "two `to next` lines at once never replace each other, and neither is publi
   })
 }
 
+// Publishes an opening table, brings its rise forward, corrects that, and changes two more values.
+fn correct_an_early_rise() {
+  opening = """
+    allowance from 2026-04-06 to 2027-04-05 = 12000
+    allowance from 2027-04-06 = 13000
+    limit from 2026-04-06 = allowance + 38000
+    duty from 2026-04-06 yearly until 2028 = 5
+    """
+  expect publish_lines("Ann", 0, opening).exit_code == 0
+  expect publish_lines("Ann", 1, autumn_rise).exit_code == 0
+  expect publish_lines("Ann", 2, "allowance from 2026-10-01 to next = 12500").exit_code == 0
+  expect latest_changes() == "allowance from 2026-10-01 to 2027-04-05 = 12500"
+  expect run_command("show --on 2027-04-06") == printed("""
+    Revision 3
+    allowance  from 2027-04-06  13000
+    duty       from 2026-04-06  5
+    limit      from 2027-04-06  51000 = allowance + 38000
+    """)
+
+  two_lines = "limit from 2026-06-01 to next = 50000\nduty from 2026-06-01 to next = 6"
+  expect last_line(publish_lines("Ann", 3, two_lines)) == "Published as revision 4."
+  expect latest_changes() == "limit from 2026-06-01 = 50000\nduty from 2026-06-01 = 6"
+}
+
+test "a line ends where another revision's begins, even if their formulas are the same" {
+  with_registry(() => {
+    correct_an_early_rise()
+    bobs = publish_lines("Bob", 4, "duty from 2028-03-01 = 6\nlevy from 2027-01-01 = 2%")
+    expect last_line(bobs) == "Published as revision 5."
+
+    cys = publish_lines("Cy", 4, "duty from 2027-01-01 to next = 7")
+    expect last_line(cys) == "Published as revision 6, rebased from 4 onto 5."
+    expect latest_changes() == "duty from 2027-01-01 to 2028-02-29 = 7"
+    expect publish_lines("Cy", 4, "levy from 2027-07-01 to next = 3%").exit_code == 3
+  })
+}
+
 test "adding a forgotten `to next` stops for review, unless no change was scheduled" {
   with_registry(() => {
     write_file("opening", demo_opening)
@@ -809,6 +846,22 @@ test "expanding prints `to next` in place of an end, and `next` is still a name"
     allowance from 2029-04-06 = allowance on 2029-04-05 + 100
     next from 2027-01-01 to next = next on 2026-12-31 + 1
     """))
+}
+
+test "expanding leaves `to next` as it is, even before a line with the same formula" {
+  headings = "author: Ann Lee\nreason: Bring the rise forward\nbase: 1\n"
+  rise = "allowance from 2027-04-06 = 13000\nallowance from 2026-10-01 to next = 13000"
+  duties = """
+    duty from 2026-04-06 to 2027-04-05 = 5
+    duty from 2027-04-06 to 2028-04-05 = 5
+    duty from 2028-04-06 = 5
+    duty from 2026-01-01 to next = 5
+    """
+  (lines, expanded) = each(
+    (rise, rise),
+    ("duty from 2026-04-06 yearly until 2028 = 5\nduty from 2026-01-01 to next = 5", duties),
+  )
+  expect_expanded("{headings}{lines}\n", printed("{headings}{expanded}"))
 }
 
 test "a `to next` line that's also yearly isn't expanded" {
