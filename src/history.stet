@@ -96,6 +96,13 @@ pub spec fn entry_after(revisions: [Revision], name: Name, day: Day) -> Entry? {
   )
 }
 
+// The last revision that has a line for the value on that day. Recalculating isn't defining.
+pub spec fn defined_by(revisions: [Revision], name: Name, day: Day) -> Int? {
+  latest = revisions.last() else return none
+  if any change in latest.amendment.changes { change.defines(name, day) } { return latest.number }
+  defined_by(revisions[..revisions.size - 1], name, day)
+}
+
 // Whether the table has just what the revisions published.
 pub spec fn adds_up_to(revisions: [Revision], current: Table) -> Bool {
   every name: Name {

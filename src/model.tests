@@ -90,13 +90,18 @@ pub const opening = [
   Edit { slot: :f, stretches: (0, 9), rule: :fixed(2) },
 ]
 
-pub data Model { rules: Map<(Slot, Int), Rule> = Map() }
+pub data Model {
+  rules: Map<(Slot, Int), Rule> = Map(),
+  revision: Int = 0,
+  written_in: Map<(Slot, Int), Int> = Map(),  // the revision that each rule is from
+}
 
 pub fn Model.after(self, edits: [Edit]) -> Model {
-  var edited = copy self
+  var edited = Model { ..self, revision: @revision + 1 }
   for change in edits {
     for at in change.first()..=change.last() {
       edited.rules[(change.slot, at)] = change.allowed_rule()
+      edited.written_in[(change.slot, at)] = edited.revision
     }
   }
 
@@ -110,6 +115,7 @@ pub fn Model.with_ends(self, edits: [Edit], to_next: [Edit]) -> List<Edit> {
     while last < 9
         and @rules.get((change.slot, last + 1))?.source()
           == @rules.get((change.slot, last))?.source()
+        and @written_in.get((change.slot, last + 1)) == @written_in.get((change.slot, last))
         and not (edits + to_next).any(
           other => other.slot == change.slot and other.first() == last + 1
         ) {

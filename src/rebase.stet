@@ -74,6 +74,18 @@ pub fn plan(published: History, draft: Draft) -> Plan {
       and next_change.has_ends(next.amendment, draft, current)
   }
 
+  // A `to next` line only replaces days that the same revision defined as its first.
+  claim if succeeds and result is :publish(next) {
+    every at, line in draft.lines {
+      every day: Day {
+        if line.days is :to_next(first) and next.amendment.changes[at].period.has(day) {
+          history.defined_by(published.revisions, line.name, day)
+            == history.defined_by(published.revisions, line.name, first)
+        }
+      }
+    }
+  }
+
   // The revision is worked out from the latest table, and readers will accept it.
   claim if succeeds and result is :publish(next) {
     carries_out(next.pieces, next.amendment, published) and published.is_next(next)

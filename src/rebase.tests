@@ -153,11 +153,18 @@ test "a `to next` line stops for review if it would replace a change that's unse
     each(
       "allowance from 2026-07-01 = 12000",
       "allowance from 2026-06-01 to 2026-07-01 = 12000",
-      "allowance from 2027-01-01 = 10000\nrelief from 2027-01-01 = 1",
+      "allowance from 2026-07-01 = 10000\nrelief from 2027-01-01 = 1",
     )
   )
   expect plan(published, draft("Ann", 1, from_july)) fails Review.overlaps(_, _)
   expect plan(published, draft("Ann", 2, from_july)) is :publish(_)
+}
+
+test "a `to next` line stops short of a colleague's line that only restates its formula" {
+  var published = after_bob("allowance from 2027-01-01 = 10000\nrelief from 2027-01-01 = 1")
+  publish(edit published, draft("Ann", each(1, 2), from_july))
+  expect latest_value(published, "allowance", "2026-12-31") == "11000"
+  expect latest_value(published, "allowance", "2027-01-01") == "10000"
 }
 
 test "whether a `to next` line fits its own base is judged by the end that it had there" {
@@ -205,7 +212,7 @@ fn Record.outcome_of(self, proposal: Proposal) -> Outcome {
     return if fits_its_base { :broken_together } else { :refused }
   }
 
-  if after == @tables[latest] { return :no_change }
+  if after.rules == @tables[latest].rules { return :no_change }
   if proposal.base == latest { :published } else { :rebased }
 }
 
@@ -248,6 +255,14 @@ fn any_edit(edit rng: random.Rng) -> Edit {
   Edit { slot: any_slot(edit rng), stretches: (rng.below(10), rng.below(10)), rule }
 }
 
+// Gives some of the edits a formula that their value already has, on those days or on others.
+fn Record.restate_some(self, edit rng: random.Rng, edit edits: [Edit]) {
+  for edit change in edits {
+    rule = @tables[@accepted.size].rules.get((change.slot, rng.below(10))) else continue
+    if rng.below(2) == 0 { change.rule = rule }
+  }
+}
+
 // Most edits at random would be refused, so this tries a few times for some that fit their base.
 fn Record.any_proposal(self, edit rng: random.Rng, has_to_next: Bool) -> Proposal {
   earlier = @accepted[rng.below(@accepted.size)]
@@ -261,7 +276,8 @@ fn Record.any_proposal(self, edit rng: random.Rng, has_to_next: Bool) -> Proposa
   }
 
   loop {
-    edits = model.without_collisions(List.filled_by(1 + rng.below(3), _ => any_edit(edit rng)))
+    var edits = model.without_collisions(List.filled_by(1 + rng.below(3), _ => any_edit(edit rng)))
+    if has_to_next { @restate_some(edit rng, edit edits) }
     fixed = if has_to_next { rng.below(edits.size) } else { edits.size }
     proposal = Proposal { base, edits: copy edits[..fixed], to_next: copy edits[fixed..] }
     if @table_after(base, proposal).is_valid() or rng.below(30) == 0 { return proposal }
