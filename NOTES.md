@@ -1,17 +1,17 @@
 # Notes
 
 ## Open questions about the spec
-1. **Should a `to next` line replace a colleague's change that its author hasn't seen?** The ticket says that the line is rebased where a colleague has changed that value since its base. But if they defined the line's first day, or restated the formula on a later day that it runs through, that would break rule 5 below, and SPEC.md. So just those cases stop for review, as the ordinary line would. The alternative is to exempt `to next` lines from rule 5.
+None.
 
 ## Rules that must always hold
 1. Each value has exactly one definition on every covered day.
 2. Tax bands are always in ascending order.
 3. After any amendment, every result on every day is what its formula comes to from that same revision's table. No later year is left out of date.
 4. Definitions change only on the days that an amendment names. On other days, a result changes only because something that it reads has changed.
-5. Nobody overwrites a change that they haven't seen: an overlap stops for review.
+5. Nobody overwrites a change that they haven't seen: an overlap stops for review, even for a `to next` line.
 6. An amendment is published whole or not at all, and never twice.
 7. What was published earlier can always be read back unchanged.
-8. A `to next` line never replaces a change that's scheduled to begin after its first day.
+8. A `to next` line never replaces a change that's scheduled to begin after its first day. It replaces only days that were last defined by the same revision, and with the same formula, as its first day.
 9. Where a commit was sent but not confirmed, and the revisions can't be read to settle it, `publish` never says that it published nothing.
 
 ## Other rules that a user would notice
@@ -20,7 +20,7 @@
 - A formula's inputs have to be defined on all of its days, but `NAME on DATE` only has to be a number on that date. It's a circle, and refused, only where a value's result on some day needs that same result.
 - In a formula, only what follows `on` is a date. So `2027-04-06` alone is a subtraction, which a yearly line leaves as it is, and `cpi on 2027-04-06-1` takes 1 from that day's result.
 - A yearly line can't begin on 29 February or have that in its formula, even if it stands for just one line. Its `to` date may be one.
-- For `to next`, formulas are compared letter for letter, so `20%` to `0.2` is a change. A yearly line whose formula has no date is one change, not one each year.
+- For `to next`, formulas are compared letter for letter, so `20%` to `0.2` is a change.
 - The thresholds in a set of bands ascend strictly, and none is below 0. Rates may fall as well as rise, and are between 0% and 100%.
 - A value covers every day from its first to its last. An amendment may extend that at either end, but not leave a gap, and there's no repeal.
 - One amendment can't define a value twice on the same day. Its changes are judged together, in any order.
@@ -30,7 +30,7 @@
 - A base is only a number, since a registry never loses a revision.
 - An amendment that changes nothing isn't published, so restating a value doesn't stop a colleague from changing it.
 - An amendment doesn't mark its end, so a file that's cut short is published as it stands.
-- An amendment counts as already published if a revision has the same author, reason, base and changes. Its `to next` lines need the ends that are found in the table which that revision went onto, whatever has changed since.
+- An amendment counts as already published if a revision has the same author, reason, base and changes. Its `to next` lines need the ends that are found in the table which that revision went onto, whatever has changed since. So a file that an older version of this program ran through another revision's line stops for review if it's run again.
 - The author is whatever the file says. Only the registry's token controls who may publish.
 - A sample's tax is on the whole income, isn't shared out by a period's length, and is rounded to the nearest cent, with half going up. A sample that names no set of bands is marked so, and doesn't stop a publication. One whose `tax` isn't spelled as a name, such as `Income Tax`, makes the file wrong, and so does stop it.
 - An amendment with several faults is refused for just one of them, which needn't be on the earliest day.

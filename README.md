@@ -80,13 +80,14 @@ A backdated line with no end replaces all that's scheduled after it. To keep tha
 
     allowance from 2027-01-01 to next = 13000
 
-The line ends the day before the value's next change, or has no end if there's none. That's the first later day on which its formula is written differently, it begins or ceases to be defined, or another of the amendment's lines for it begins. A new result from the same formula doesn't count.
+The line ends the day before the value's next change, or has no end if there's none. That's the first later day on which its formula is written differently, it was last defined by a different revision than the day before, it begins or ceases to be defined, or another of the amendment's lines for it begins. Any line that `history` lists defines its days, even if it only restates a formula. A new result from the same formula doesn't count.
 
 After `tmp/taxtable publish demo/to-next.txt`, the uprating carries on from 13000, and `history` lists the ordinary line that was published:
 
     allowance from 2027-01-01 to 2027-04-05 = 13000
 
 - The end is found in the latest table, so the line stops short of a change that a colleague has scheduled since your base. If they've defined one of the line's own days, such as its first, that's still an overlap.
+- Neighboring lines of one revision with the same formula are one change, so a `to next` line runs through them all. That includes the years of a `yearly` line whose formula has no date. To stop between them, type the end in.
 - It can't also be `yearly`, and no other line may define that value on its first day.
 - `expand` has no table, so it prints `to next` in place of an end.
 
@@ -112,7 +113,7 @@ After `tmp/taxtable publish demo/to-next.txt`, the uprating carries on from 1300
 
 These go by the revisions that were read from the registry. Fetching all of them is only tested. An amendment's base is taken on trust, as is each revision's list of its changes, and that it comes after its base.
 - What's committed is the lines that were read from the file, with pieces that have passed the check below against the latest table.
-- A committed `to next` line ends just the day before the next change in the latest table, or has no end if there's none. So it only replaces the formula that was in force on its first day. That includes any spans straight after it that have the same formula, even if they were published separately.
+- A committed `to next` line ends just the day before the next change in the latest table, or has no end if there's none. So it only replaces days that were last defined by the same revision, and with the same formula, as its first day.
 - An amendment is never committed if a revision already has it with the same ends, or if it overlaps a revision after its base.
 - It only "changes nothing" if it overlaps nothing, and the latest table already has each of its formulas on all of their days.
 - If its base exists and the registry isn't damaged:

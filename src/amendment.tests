@@ -109,7 +109,7 @@ test "a yearly line's changes follow on, each with its dates a year later" (
   text = "{headings}a from {first} yearly until {until.zero_pad(4)} = b on {first}"
   if rest == "02-29" { return }  // The test above shows that this is refused.
 
-  changes = next_change.with_ends(parse(text), Table.empty()).changes
+  changes = next_change.with_ends(parse(text), Table.empty(), []).changes
   expect changes.size == until - start + 1
   for at, change in changes {
     date = "{(start + at).zero_pad(4)}-{rest}"

@@ -23,7 +23,7 @@ pub fn draft(author: Str, base: Int, changes: Str) -> Draft {
 
 // Returns a draft that has no `to next` line, as it would be published.
 pub fn dated(author: Str, base: Int, changes: Str) -> Amendment {
-  next_change.with_ends(draft(author, base, changes), Table.empty())
+  next_change.with_ends(draft(author, base, changes), Table.empty(), [])
 }
 
 pub const first_budget = """

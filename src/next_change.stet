@@ -1,7 +1,9 @@
 // Finds where a draft's `to next` lines end, which makes it an amendment that can be published.
 import ./amendment { Amendment, Change, Draft, Line }
 import ./calendar { Day, Period }
+import ./definers { Definers }
 import ./formula { Name }
+import ./history { Revision }
 import ./tables { Table }
 
 spec fn begins(line: Line, name: Name, day: Day) -> Bool {
@@ -9,32 +11,47 @@ spec fn begins(line: Line, name: Name, day: Day) -> Bool {
     and (line.days == :to_next(day) or (line.days is :fixed(period) and period.first == day))
 }
 
-// Whether the value has another formula on the day after `day`, or gains or loses one, or one of
-// the lines for it begins then.
-spec fn changes_after(current: Table, lines: [Line], name: Name, day: Day) -> Bool {
+// Whether the value has another formula on the day after `day`, or gains or loses one, or was last
+// defined by another revision, or one of the lines for it begins then.
+spec fn changes_after(
+  current: Table,
+  revisions: [Revision],
+  lines: [Line],
+  name: Name,
+  day: Day,
+) -> Bool {
   day < calendar.end_of_time
     and (current.formula_on(name, day + 1) != current.formula_on(name, day)
+      or history.defined_by(revisions, name, day + 1) != history.defined_by(revisions, name, day)
       or any line in lines { begins(line, name, day + 1) })
 }
 
 // Whether the change ends on the day before its value's next one, or has no end if there's none.
-spec fn runs_to_next(change: Change, lines: [Line], current: Table) -> Bool {
+spec fn runs_to_next(change: Change, lines: [Line], current: Table, revisions: [Revision]) -> Bool {
   every day: Day {
     if change.period.has(day) and day < calendar.end_of_time {
-      changes_after(current, lines, change.name, day) == (day == change.period.last)
+      changes_after(current, revisions, lines, change.name, day) == (day == change.period.last)
     }
   }
 }
 
 // Whether the amendment says just what the draft does, with each `to next` line's end found.
-pub spec fn has_ends(amendment: Amendment, draft: Draft, current: Table) -> Bool {
+pub spec fn has_ends(
+  amendment: Amendment,
+  draft: Draft,
+  current: Table,
+  revisions: [Revision],
+) -> Bool {
   draft.agrees_with(amendment) and every at, line in draft.lines {
-    if line.days is :to_next(_) { runs_to_next(amendment.changes[at], draft.lines, current) }
+    if line.days is :to_next(_) {
+      runs_to_next(amendment.changes[at], draft.lines, current, revisions)
+    }
   }
 }
 
-pub fn with_ends(draft: Draft, current: Table) -> Amendment {
-  claim has_ends(result, draft, current)
+// `current` is the table that the revisions add up to.
+pub fn with_ends(draft: Draft, current: Table, revisions: [Revision]) -> Amendment {
+  claim has_ends(result, draft, current, revisions)
 
   // A `to next` line only replaces the formula that was in force on its first day.
   claim every at, line in draft.lines {
@@ -48,7 +65,8 @@ pub fn with_ends(draft: Draft, current: Table) -> Amendment {
   }
 
   starts = first_days(draft.lines)
-  changes = draft.lines.map(line => change_for(line, starts[line.name], current))
+  definers = Definers.of(revisions)
+  changes = draft.lines.map(line => change_for(line, starts[line.name], current, definers))
   Amendment { author: draft.author, reason: draft.reason, base: draft.base, changes }
 }
 
@@ -75,12 +93,15 @@ fn first_days(lines: [Line]) -> Map<Name, List<Day>> {
   starts
 }
 
-fn change_for(line: Line, starts: [Day], current: Table) -> Change {
+fn change_for(line: Line, starts: [Day], current: Table, definers: Definers) -> Change {
   proved require starts.is_sorted()
 
   period = match line.days {
     :fixed(period) => period
-    :to_next(first) => current.until_redefined(line.name, until_next_start(first, starts))
+    :to_next(first) => {
+      same_formula = current.until_redefined(line.name, until_next_start(first, starts))
+      definers.first_part(line.name, same_formula)
+    }
   }
 
   Change { name: line.name, period, formula: line.formula }

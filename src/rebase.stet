@@ -71,7 +71,7 @@ pub fn plan(published: History, draft: Draft) -> Plan {
   // Its lines are as they were written, and those that run to the next change end there.
   claim if succeeds and result is :publish(next) {
     published.table_at(published.revisions.size) returns current
-      and next_change.has_ends(next.amendment, draft, current)
+      and next_change.has_ends(next.amendment, draft, current, published.revisions)
   }
 
   // A `to next` line only replaces days that the same revision defined as its first.
@@ -176,10 +176,8 @@ pub fn plan(published: History, draft: Draft) -> Plan {
 fn amendment_onto(published: History, number: Int, draft: Draft) -> Amendment {
   claim if succeeds { draft.agrees_with(result) }
 
-  next_change.with_ends(
-    draft,
-    if draft.has_to_next() { published.table_at(number) } else { Table.empty() },
-  )
+  if not draft.has_to_next() { return next_change.with_ends(draft, Table.empty(), []) }
+  next_change.with_ends(draft, published.table_at(number), published.revisions[..number])
 }
 
 // The next change may have moved since an earlier run, even by that run's own revision.

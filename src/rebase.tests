@@ -259,7 +259,7 @@ fn any_edit(edit rng: random.Rng) -> Edit {
 fn Record.restate_some(self, edit rng: random.Rng, edit edits: [Edit]) {
   for edit change in edits {
     rule = @tables[@accepted.size].rules.get((change.slot, rng.below(10))) else continue
-    if rng.below(2) == 0 { change.rule = rule }
+    if rng.below(4) == 0 { change.rule = rule }
   }
 }
 
