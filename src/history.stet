@@ -13,6 +13,15 @@ pub data Revision { number: Int, fingerprint: Text, amendment: Amendment, pieces
 
 pub Revision is Json { is_saved = true }
 
+// The largest revision that may be published. Older ones may be larger, and are still read.
+pub const max_revision_bytes = 256 << 20
+
+// Returns the size of a revision's amendment and pieces as JSON, without holding it all at once.
+pub fn size_in_bytes(amendment: Amendment, pieces: [Piece]) -> Int {
+  punctuation = max(pieces.size + 1, 2)
+  json.encode(amendment).size + pieces.sum(piece => json.encode(piece).size) + punctuation
+}
+
 pub type History { pub readonly revisions: List<Revision> = [] }
   // Revisions are numbered from 1.
   claim every at, revision in @revisions { revision.number == at + 1 }

@@ -88,6 +88,13 @@ test "a revision in the first format is read, and written back the same" {
   expect json.encode(history.revisions[0]) == published
 }
 
+test "a revision's size is that of its amendment and its pieces, in bytes" {
+  Revision { amendment, pieces, .. } = json.decode<Revision>(published)
+  some_pieces = pieces[..each(0, 1, 2)]
+  expect size_in_bytes(amendment, some_pieces)
+    == json.encode(amendment).size + json.encode(some_pieces).size
+}
+
 test "bands that don't ascend can't even be read" {
   descending = published.replace(`"rows":[`, `"rows":[{"threshold":"200","rate":"0.1"},`)
   expect json.decode<Revision>(descending) fails json.Error { .. }

@@ -19,6 +19,11 @@ claim never uses network except [Registry.catch_up, Registry.stage, Registry.com
 claim never uses Registry.stage except [publisher.publish]
 claim never uses Registry.commit except [publisher.publish]
 
+// Nothing is staged, and so nothing is committed, that's too large to read back.
+claim before Registry.stage(_, revision) {
+  history.size_in_bytes(revision.amendment, revision.pieces) <= history.max_revision_bytes
+}
+
 // Publishes dated changes to tax rates and thresholds, on the registry at $REGISTRY_URL.
 type Command is cli.Cli =
   | preview(Proposal)            // show what an amendment would change
