@@ -10,7 +10,7 @@ None.
 4. Definitions change only on the days that an amendment names. On other days, a result changes only because something that it reads has changed.
 5. Nobody overwrites a change that they haven't seen: an overlap stops for review, even for a `to next` line.
 6. An amendment is published whole or not at all, and never twice.
-7. What was published earlier can always be read back unchanged.
+7. Every revision that's published can always be read back unchanged, however many follow it.
 8. A `to next` line never replaces a change that's scheduled to begin after its first day. It replaces only days that were last defined by the same revision, and with the same formula, as its first day.
 9. Where a commit was sent but not confirmed, and the revisions can't be read to settle it, `publish` never says that it published nothing.
 
@@ -26,7 +26,7 @@ None.
 - One amendment can't define a value twice on the same day. Its changes are judged together, in any order.
 - Only this program publishes, so revisions are trusted, and reading a table calculates nothing again. A wrong result would be shown and used until an amendment defined that value or changed a result that it reads. A revision that can't be read or leaves a gap would stop every later table.
 - Two changes overlap if they define the same value on the same day, even if they say the same thing or have the same author. Reading or recalculating a value isn't defining it, so such changes are rebased, and stop for review only if they break a rule together.
-- If an amendment breaks a rule in the latest table, it stops for review only if it fits its own base, with its `to next` ends found in that base's table. Otherwise it's refused.
+- If an amendment breaks a rule in the latest table, it stops for review only if it fits its own base, with its `to next` ends found in that base's table. Otherwise it's refused. One whose revision is too large is refused, even if it would have been small enough on its base.
 - A base is only a number, since a registry never loses a revision.
 - An amendment that changes nothing isn't published, so restating a value doesn't stop a colleague from changing it.
 - An amendment doesn't mark its end, so a file that's cut short is published as it stands.

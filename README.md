@@ -91,11 +91,16 @@ After `tmp/taxtable publish demo/to-next.txt`, the uprating carries on from 1300
 - It can't also be `yearly`, and no other line may define that value on its first day.
 - `expand` has no table, so it prints `to next` in place of an end.
 
+## The limit on size
+A revision may be at most 256 MiB (268,435,456 bytes), counting its amendment and its pieces as JSON. `preview` and `publish` refuse a larger one, and stage nothing. Each piece repeats its formula, so a long formula whose result changes on thousands of dates can reach that. Publish it a few years at a time. A larger revision that's already published is still read, up to the 2 GiB that a page may have.
+
+Each page has 30 s to arrive, so reading a revision at the limit takes a link of about 80 Mbit/s, unless the registry compresses it.
+
 ## Exit codes
 | Code | Meaning |
 |-|-|
 | 0 | Done. For `publish`, it's published now or was already, or it changes nothing |
-| 1 | Refused, as for a gap, bands out of order or a revision that doesn't exist |
+| 1 | Refused, as for a gap, bands out of order, or a revision that's too large or doesn't exist |
 | 2 | A wrong argument, setting or file |
 | 3 | Stopped for review |
 | 4 | The registry failed or is damaged, and this run published nothing |
@@ -119,10 +124,11 @@ These go by the revisions that were read from the registry. Fetching all of them
 - If its base exists and the registry isn't damaged:
   - It's "already published" exactly when a revision has it, with the ends from the table that this revision went onto. Finding the ends in that older table is only tested.
   - Otherwise, it stops for an overlap exactly when there is one.
-  - If there's none, it goes ahead whenever its pieces can be worked out, leave no gap and pass the check below. When that's so is only tested.
+  - If there's none, it goes ahead whenever its pieces can be worked out, leave no gap, pass the check below and are within the limit on size. When that's so is only tested.
 
 **Publishing**
 - A commit is only sent after each of that revision's parts has been staged. The parts, joined in order, are its pieces, and the commit has its fingerprint, its amendment and the number of parts. The calls' addresses are only tested.
+- No revision over the limit on size is staged. Measuring a revision, and reading back one at the limit, are only tested.
 - `preview` never stages or commits, and `expand` never uses the network.
 - `publish` only reports a new revision if its commit was answered with 201, or it was read back.
 - It only concludes that it published nothing if each commit that it tried was never sent, lost its number to another revision, or was turned away and then wasn't among the revisions. So if those can't be read, a refusal is never enough. That a commit which was turned away can't still land later is taken on trust.

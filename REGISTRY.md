@@ -4,6 +4,8 @@ The registry keeps a list of revisions, numbered from 1, and never changes or re
 ## Reading
 `GET /revisions?after=N` responds with `{"revisions": [...]}`, which holds the revisions after number N, in order. It may stop early, as long as it has one. An empty list means that N is the latest.
 
+A page may be at most 2 GiB before any compression, so the registry has to stop before a revision that would take it over that. There's always room for one, since the command publishes none over 256 MiB. Each page has 30 s to arrive, so smaller ones are better. The demo stops at 32 MiB, and gives a larger revision a page of its own.
+
 ```json
 {
   "number": 2,

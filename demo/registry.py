@@ -14,6 +14,7 @@ PAGE_SIZE = 100
 
 class Registry(http.server.ThreadingHTTPServer):
     request_queue_size = 128
+    page_bytes = 32 << 20  # This is far below the protocol's limit, so that a page arrives in time.
 
     def __init__(self, port, token):
         super().__init__(("127.0.0.1", port), Handler)
@@ -21,18 +22,35 @@ class Registry(http.server.ThreadingHTTPServer):
         self.lock = threading.Lock()
         self.revisions = []
         self.staged = {}
+        self.sizes = {}
 
     def answer(self, method, url, body):
         match method, url.path.split("/")[1:]:
             case "GET", ["revisions"]:
                 after = int(urllib.parse.parse_qs(url.query)["after"][0])
-                return 200, {"revisions": self.revisions[after:after + PAGE_SIZE]}
+                return 200, {"revisions": self.page(after)}
             case "PUT", ["stages", fingerprint, part]:
                 self.staged[fingerprint, int(part)] = json.loads(body)
                 return 200, {}
             case "PUT", ["revisions", number]:
                 return self.commit(int(number), **json.loads(body)), {}
         return 404, {}
+
+    def page(self, after):
+        """Returns as many revisions as fit. One that's larger than a page gets a page of its own."""
+        revisions, size = [], len(json.dumps({"revisions": []}))
+        for revision in self.revisions[after:after + PAGE_SIZE]:
+            size += self.size_of(revision) + len(", ")
+            if revisions and size > self.page_bytes:
+                break
+            revisions.append(revision)
+        return revisions
+
+    def size_of(self, revision):
+        fingerprint = revision["fingerprint"]
+        if fingerprint not in self.sizes:
+            self.sizes[fingerprint] = len(json.dumps(revision))
+        return self.sizes[fingerprint]
 
     def commit(self, number, fingerprint, amendment, parts):
         if number != len(self.revisions) + 1:

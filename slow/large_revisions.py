@@ -50,6 +50,6 @@ def publish_means(towns, rate, households, corrections):
 
 with tempfile.TemporaryDirectory() as folder:
     os.chdir(folder)
-    publish_means(1000, "property_rate", "households", corrections=2)
-    publish_means(1000, "residential_property_tax_rate_in_the_municipality",
-                  "number_of_liable_households_in_the_municipality", corrections=2)
+    assert publish_means(1000, "property_rate", "households", corrections=2) == 2
+    assert publish_means(1000, "residential_property_tax_rate_in_the_municipality",
+                         "number_of_liable_households_in_the_municipality", corrections=2) == 2

@@ -54,6 +54,15 @@ spec fn fits(draft: Draft, published: History, number: Int) -> Bool {
     and before.with_pieces(pieces) returns _
 }
 
+// Whether the draft changes the latest table, by a revision that's over the limit.
+spec fn is_too_large(draft: Draft, published: History) -> Bool {
+  amendment_onto(published, published.revisions.size, draft) returns amendment
+    and published.table_at(published.revisions.size) returns before
+    and recalculate.pieces_for(before, amendment.changes) returns pieces
+    and not pieces.is_empty()
+    and history.size_in_bytes(amendment, pieces) > history.max_revision_bytes
+}
+
 // Whether the revision has the draft, with the ends from the table that it went onto.
 spec fn is_own(revision: Revision, draft: Draft, published: History) -> Bool {
   draft.agrees_with(revision.amendment)
@@ -89,6 +98,10 @@ pub fn plan(published: History, draft: Draft) -> Plan {
   // The revision is worked out from the latest table, and readers will accept it.
   claim if succeeds and result is :publish(next) {
     carries_out(next.pieces, next.amendment, published) and published.is_next(next)
+  }
+
+  claim if succeeds and result is :publish(next) {
+    history.size_in_bytes(next.amendment, next.pieces) <= history.max_revision_bytes
   }
 
   // It only says that the amendment is published if it is, and then it always does. But a
@@ -132,7 +145,8 @@ pub fn plan(published: History, draft: Draft) -> Plan {
       and is_overlapped(published, amendment)
   }
 
-  // An overlap always stops for review, and an amendment that fits and has none always goes ahead.
+  // An overlap always stops for review, and an amendment that fits and has none always goes ahead,
+  // unless it's too large.
   claim if draft.base <= published.revisions.size
       and not (draft.has_to_next() and fails history.Damage(_))
       and (every earlier in published.revisions { not is_own(earlier, draft, published) })
@@ -140,7 +154,8 @@ pub fn plan(published: History, draft: Draft) -> Plan {
     if is_overlapped(published, amendment) {
       fails Review(:overlaps(_, _))
     } else {
-      succeeds == fits(draft, published, published.revisions.size)
+      succeeds
+        == (fits(draft, published, published.revisions.size) and not is_too_large(draft, published))
     }
   }
 
@@ -168,7 +183,19 @@ pub fn plan(published: History, draft: Draft) -> Plan {
     fail Review.breaks_a_rule(refusal.reason)
   }
 
-  if pieces.is_empty() { :changes_nothing } else { :publish(published.next(amendment, pieces)) }
+  if pieces.is_empty() { return :changes_nothing }
+
+  size = history.size_in_bytes(amendment, pieces)
+  if size > history.max_revision_bytes { fail too_large(size) }
+  :publish(published.next(amendment, pieces))
+}
+
+fn too_large(size: Int) -> Refusal {
+  limit = history.max_revision_bytes
+  Refusal {
+    reason: "its revision would be {size.with_commas()} bytes, "
+      + "and the limit is {limit >> 20} MiB ({limit.with_commas()} bytes)",
+  }
 }
 
 // Returns what the draft comes to on that revision's table. Only a `to next` line needs the table,

@@ -14,6 +14,12 @@ pub fn from_settings() -> Registry {
   Registry { api: web.Client { ..api, timeout: 30s, retry: web.Retry {} } }
 }
 
+// This limit is REGISTRY.md's. It leaves room for the largest revision even if the registry escapes
+// every character, which takes at most six bytes for one.
+const max_page_bytes = 2 << 30
+
+expect max_page_bytes > 7 * history.max_revision_bytes
+
 // Each revision is decoded only when it's needed, so a damaged one doesn't hide those before it.
 data Page is Json { revisions: List<json.RawJson> }
 
@@ -22,7 +28,7 @@ pub fn Registry.catch_up(self, edit known: History, last: Int? = none) {
   claim known.extends(old known)
 
   while known.revisions.size != last {
-    call = web.Request { max_body: 1 << 30, decompress: true }
+    call = web.Request { max_body: max_page_bytes, decompress: true }
     page = @api.request("/revisions?after={known.revisions.size}", call).parse_json<Page>()
     if page.revisions.is_empty() { return }
 
