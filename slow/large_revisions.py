@@ -53,3 +53,6 @@ with tempfile.TemporaryDirectory() as folder:
     assert publish_means(1000, "property_rate", "households", corrections=2) == 2
     assert publish_means(1000, "residential_property_tax_rate_in_the_municipality",
                          "number_of_liable_households_in_the_municipality", corrections=2) == 2
+
+    # Each of these is just under the limit, and together they're more than a page may hold.
+    assert publish_means(840, "property_rate", "households", corrections=8) == 9

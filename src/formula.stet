@@ -40,8 +40,11 @@ pub Input is Shown {
 // Returns the day whose result is read, when a formula is calculated for `day`.
 pub fn Input.day_read(self, day: Day) -> Day { @date else day }
 
-// `source` is the author's own text, which is what gets published.
-pub type Formula { source: Text, body: Body }
+// `source` is the author's own text, which is what gets published. Copies of a formula share their
+// memory, since a long one may be in thousands of pieces.
+pub type Formula { parts: Frozen<Parts> }
+
+data Parts { source: Text, body: Body }
 
 type Body = amount(Expression) | bands(List<(Expression, Expression)>)
 
@@ -55,7 +58,7 @@ pub Formula is Equal
 pub Formula is Shown, FromText {
   misfit = "must be a formula"
 
-  fn text(self) -> Text { @source }
+  fn text(self) -> Text { @parts.source }
   fn read(text: Str) -> Formula? {
     parse(text) catch _ { none }
   }
@@ -63,7 +66,7 @@ pub Formula is Shown, FromText {
 
 // Whether this is just `value`, written as a plain number.
 pub fn Formula.spells(self, value: Value) -> Bool {
-  @body is :amount(:number(number)) and value == :amount(number)
+  @parts.body is :amount(:number(number)) and value == :amount(number)
 }
 
 // ## Parsing
@@ -72,7 +75,7 @@ pub fn parse(text: Str) -> Formula {
   var input = scan.new(text)
   body = parse_body(edit input) catch TooDeep(_) { fail input.error("it's nested too deeply") }
   input.expect_end()
-  Formula { source: text.trim(), body }
+  Formula { parts: Frozen.of(Parts { source: text.trim(), body }) }
 }
 
 pub fn parse_name(edit input: scan.Scanner) -> Name {
@@ -195,7 +198,7 @@ fn parse_date(edit input: scan.Scanner) -> Day {
 
 // Returns this with each of its dates moved on by `years`, and the rest as it was written.
 pub fn Formula.plus_years(self, years: Int) -> Formula {
-  var input = scan.new(@source), moved = ""
+  var input = scan.new(@parts.source), moved = ""
   while not input.is_at_end() {
     start = input.offset()
     _ = input.eat_until_one_of(name_letters)
@@ -236,7 +239,7 @@ pub Problem is Shown {
 // Returns the values that this is calculated from.
 pub fn Formula.inputs(self) -> Set<Input> {
   var inputs = Set<Input>()
-  match @body {
+  match @parts.body {
     :amount(expression) => expression.add_inputs(edit inputs)
     :bands(rows) => for (threshold, rate) in rows {
       threshold.add_inputs(edit inputs)
@@ -259,7 +262,7 @@ fn Expression.add_inputs(self, edit inputs: Set<Input>) {
 }
 
 pub fn Formula.calculate(self, inputs: Map<Input, Value>) -> Value {
-  match @body {
+  match @parts.body {
     :amount(expression) => :amount(expression.amount(inputs))
     :bands(rows) => {
       calculated = rows.map(((threshold, rate)) => Band {

@@ -34,11 +34,39 @@ pub fn Registry.catch_up(self, edit known: History, last: Int? = none) {
 
     for raw in page.revisions {
       if known.revisions.size == last { return }
-      known.add(raw.decode<Revision>() catch e {
+      known.add(decode_revision(raw) catch e {
         fail history.Damage.unreadable(known.revisions.size + 1, "{e}")
       })
     }
   }
+}
+
+data Received is Json {
+  number: Int,
+  fingerprint: Text,
+  amendment: Amendment,
+  pieces: List<json.RawJson>,
+}
+
+fn decode_revision(raw: json.RawJson) -> Revision {
+  // If there's a fault, decoding it whole says which piece that's in.
+  decode_by_piece(raw) catch _ { raw.decode<Revision>() }
+}
+
+// A formula takes many times its text's memory, so pieces that repeat one share it as they're read.
+fn decode_by_piece(raw: json.RawJson) -> Revision {
+  Received { number, fingerprint, amendment, pieces: encoded } = raw.decode<Received>()
+  var pieces = List<Piece>()
+  for each_piece in encoded {
+    var piece = each_piece.decode<Piece>()
+    if pieces.last() is some(previous) and previous.entry.formula == piece.entry.formula {
+      piece.entry.formula = previous.entry.formula
+    }
+
+    pieces.push(piece)
+  }
+
+  Revision { number, fingerprint, amendment, pieces }
 }
 
 // Returns a part for each value.
