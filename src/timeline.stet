@@ -134,7 +134,7 @@ pub spec fn top_on<T: Copy>(spans: [Span<T>], day: Day) -> T? {
 }
 
 // A splice may move every later span, so more than this many are laid in halves.
-const most_to_splice = 256
+const most_to_splice = 1024
 
 // Lays each span over those before it. It's quick whatever order their days are in.
 pub fn layered<T: Copy + Owned>(spans: [Span<T>]) -> Timeline<T> {
@@ -173,17 +173,33 @@ pub fn Timeline.over<T: Copy + Owned>(take self, beneath: Timeline<T>) -> Timeli
       identical(both.on(day), if day < first { @on(day) else beneath.on(day) } else { none })
     }
 
+    invariant every span in both.spans { span.period.last < first }
+
     var last = @steady_until(first)
     if @on(first) is some(item) {
-      both.splice(Period { first, last }, item)
+      both.push(Period { first, last }, item)
     } else {
       last = min(last, beneath.steady_until(first))
-      if beneath.on(first) is some(item) { both.splice(Period { first, last }, item) }
+      if beneath.on(first) is some(item) { both.push(Period { first, last }, item) }
     }
 
     if last == calendar.end_of_time { return both }
     first = last + 1
   }
+}
+
+// Splices in a span that comes after all the others, which takes no search.
+fn Timeline.push<T: Copy + Owned>(edit self, period: Period, take item: T) {
+  proved require every span in @spans { span.period.last < period.first }
+  claim every day: Day {
+    if period.has(day) {
+      @on(day) is some(now) and identical(now, old item)
+    } else {
+      identical(@on(day), (old self).on(day))
+    }
+  }
+
+  @spans.push(Span { period, item })
 }
 
 // Each span begins on the day after the one before it ends.
