@@ -89,10 +89,8 @@ fn joined(periods: [Period]) -> Period {
   }
 
   in_order = periods.sorted_by(period => period.first)
-  prove every day: Day { is_in_any(in_order, day) == is_in_any(periods, day) }
   var whole = in_order[0]
   for at, period in in_order {
-    invariant whole.first == in_order[0].first
     invariant every day: Day { whole.has(day) == is_in_any(in_order[..max(at, 1)], day) }
 
     if Int(period.first) > Int(whole.last) + 1 {

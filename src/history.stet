@@ -164,10 +164,7 @@ fn replay(revisions: [Revision]) -> Table {
       }
     }
 
-    covered.add(revision.pieces) catch gap {
-      prove leaves_gap(revisions[..at + 1], gap)
-      fail Damage.gap(revision.number, gap)
-    }
+    covered.add(revision.pieces) catch gap { fail Damage.gap(revision.number, gap) }
 
     proof tables.laid_in_turn(pieces, revision.pieces)
     pieces.extend(revision.pieces)

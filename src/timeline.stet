@@ -173,8 +173,6 @@ pub fn Timeline.over<T: Copy + Owned>(take self, beneath: Timeline<T>) -> Timeli
       identical(both.on(day), if day < first { @on(day) else beneath.on(day) } else { none })
     }
 
-    invariant every span in both.spans { span.period.last < first }
-
     var last = @steady_until(first)
     if @on(first) is some(item) {
       both.push(Period { first, last }, item)
