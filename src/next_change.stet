@@ -53,12 +53,14 @@ pub spec fn has_ends(
 pub fn with_ends(draft: Draft, current: Table, revisions: [Revision]) -> Amendment {
   claim has_ends(result, draft, current, revisions)
 
-  // A `to next` line only replaces the formula that was in force on its first day.
+  // A `to next` line only replaces days with the same formula and revision as its first.
   claim every at, line in draft.lines {
     if line.days is :to_next(first) {
       every day: Day {
         if result.changes[at].period.has(day) {
           current.formula_on(line.name, day) == current.formula_on(line.name, first)
+            and history.defined_by(revisions, line.name, day)
+              == history.defined_by(revisions, line.name, first)
         }
       }
     }
