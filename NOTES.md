@@ -30,7 +30,7 @@ None.
 - A base is only a number, since a registry never loses a revision.
 - An amendment that changes nothing isn't published, so restating a value doesn't stop a colleague from changing it.
 - An amendment doesn't mark its end, so a file that's cut short is published as it stands.
-- An amendment counts as already published if a revision has the same author, reason, base and changes. Its `to next` lines need the ends that are found in the table which that revision went onto, whatever has changed since. So a file that an older version of this program ran through another revision's line stops for review if it's run again.
+- An amendment counts as already published if a revision has the same author, reason, base and changes. Its `to next` lines need the ends that are found in the table which that revision went onto, whatever has changed since. So a file that an older version of this program gave other ends stops for review if it's run again.
 - The author is whatever the file says. Only the registry's token controls who may publish.
 - A sample's tax is on the whole income, isn't shared out by a period's length, and is rounded to the nearest cent, with half going up. A sample that names no set of bands is marked so, and doesn't stop a publication. One whose `tax` isn't spelled as a name, such as `Income Tax`, makes the file wrong, and so does stop it.
 - An amendment with several faults is refused for just one of them, which needn't be on the earliest day.

@@ -155,5 +155,7 @@ Each revision that's read is checked against its fingerprint. To notice a regist
 - That an amendment is accepted or refused as it should be, circles included, and that its pieces don't overlap or repeat what's there. Long histories on old bases are compared with a slow model, in src/model.tests.
 - What a formula comes to, which test/formulas.py compares with Python's fractions.
 - Reading the files, what's printed and the exit codes. That includes writing out yearly lines, refusing a day that's defined twice or a yearly `to next`, refusing a date that's after its line's first day, and a review's list of what the new base passes over.
-- That publishing takes time in proportion to the table, which test/many_dates.py tries on twelve shapes of table. And that `show` and `publish` take about as long with 50,000 revisions as with the same rates in one, which test/long_history.py tries with the days in five orders.
+- That publishing takes time in proportion to the table, which test/many_dates.py tries on twelve shapes of table.
+- That `show` and `publish` take time in proportion to the history, however many revisions it's in. test/long_history.py compares up to 50,000 of them, in five orders, with one.
+- That large revisions are read back. test/sizes.py tries one at the limit, and slow/large_revisions.py, which is run by hand, tries more than a page may hold.
 - That a publication happens once and whole, with lost replies, damaged parts, kills and authors racing. That also relies on the registry keeping to its protocol.

@@ -1,4 +1,5 @@
 # Reviews
+Bugs 1 to 3 and cases 1 and 10 have been fixed. The owner has decided that the rest stay as they are.
 
 ## 2027-01-08, at 8bfe464
 Two bugs were found. Neither puts a wrong figure in a table.
