@@ -23,8 +23,6 @@
 - A yearly line is refused for 29 February even if it stands for just one line. Its `to` date may be that day.
 - If an amendment overlaps nothing but breaks a rule in the latest table, it stops for review only if it fits its own base, with its `to next` ends found in that base's table. Otherwise it's refused. One whose revision is too large is refused, even if it would have been small enough on its base.
 - An amendment that changes nothing isn't published, so restating a value doesn't stop a colleague from changing it.
-- An amendment doesn't mark its end, so a file that's cut short is published as it stands.
-- A base is only a number, since a registry never loses a revision.
 - The author is whatever the file says. Only the registry's token controls who may publish.
 
 ### What's printed

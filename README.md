@@ -91,7 +91,17 @@ After `tmp/taxtable publish demo/to-next.txt`, the uprating carries on from 1300
 - It can't also be `yearly`, and no other line may define that value on its first day.
 - `expand` has no table, so it prints `to next` in place of an end.
 
-## The limit on size
+## Limits
+- A misspelled name makes a new value, for good. The only sign is "was not defined" in the report, so preview first.
+- `+ 3%` adds 0.03. To raise a value by 3%, write `* 103%`.
+- A file that's cut short is published as it stands, if what's left can be read.
+- `publish` may rebase onto a revision that came after your preview, so its report can differ from the one that you saw.
+- "Already published" prints that revision's figures as "now", even if they've since been replaced.
+- An amendment that's wrong on both its base and the latest table is refused with the reason from its base.
+- A signal during a commit, such as Ctrl-C, prints nothing, so run the same command again.
+- `expand` prints a right-to-left mark as `�`, and publishing the expanded file keeps that.
+
+### Size
 A revision may be at most 256 MiB (268,435,456 bytes), counting its amendment and its pieces as JSON. `preview` and `publish` refuse a larger one, and stage nothing. Each piece repeats its formula, so a long formula whose result changes on thousands of dates can reach that. Publish it a few years at a time. A larger revision that's already published is still read, up to the 2 GiB that a page may have.
 
 Each page has 30 s to arrive, so reading a revision at the limit takes a link of about 80 Mbit/s, unless the registry compresses it.
@@ -116,7 +126,7 @@ Each page has 30 s to arrive, so reading a revision at the limit takes a link of
 
 **What becomes of an amendment**
 
-These go by the revisions that were read from the registry. Fetching all of them is only tested. An amendment's base is taken on trust, as is each revision's list of its changes, and that it comes after its base.
+These go by the revisions that were read from the registry. Fetching all of them is only tested. An amendment's base is taken on trust, as is each revision's list of its changes, and that it comes after its base. A base is only a number, so the registry is trusted never to lose a revision.
 - What's committed is the lines that were read from the file, with pieces that have passed the check below against the latest table.
 - A committed `to next` line ends just the day before the next change in the latest table, or has no end if there's none. So it only replaces days that were last defined by the same revision, and with the same formula, as its first day.
 - An amendment is never committed if a revision already has it with the same ends, or if it overlaps a revision after its base.
