@@ -261,6 +261,11 @@ const demo_opening: [u8] = embed "../demo/opening.txt"
 const raise_allowance = "allowance from 2027-01-01 = 11000"
 const widen_band = "band_width from 2027-01-01 = 35000"
 
+fn publish_demo_opening() {
+  write_file("opening", demo_opening)
+  expect run_command("publish opening").exit_code == 0
+}
+
 test "what's published is what was previewed, and running it again changes nothing" {
   with_registry(() => {
     write("Ann", 0, first_budget)
@@ -302,6 +307,35 @@ test "a colleague who commits first, to the same days, causes a review" {
     write("Bob", 1, raise_allowance)
     expect run_command("publish Bob").exit_code == 3
     expect income_tax() == "20% over 12000, 40% over 42000"
+  })
+}
+
+test "an amendment may use a colleague's new value, but a refusal gives the reason from its base" {
+  with_registry(() => {
+    publish_demo_opening()
+    expect publish_lines("Bob", 1, "relief from 2026-04-06 = 300").exit_code == 0
+    expect publish_lines("Ann", 1, "allowance from 2026-10-01 = relief - 500") == failed(
+      1,
+      "the amendment is refused: "
+        + "on 2026-10-01, allowance is invalid: it uses relief, which isn't defined on that day",
+    )
+    expect last_line(publish_lines("Ann", 1, "allowance from 2026-10-01 = relief + 500"))
+      == "Published as revision 3, rebased from 1 onto 2."
+  })
+}
+
+test "a file that's run again reports its own revision, and leaves a later change in force" {
+  with_registry(() => {
+    publish_demo_opening()
+    expect publish_lines("Ann", 1, "allowance from 2026-10-01 = 13000").exit_code == 0
+    expect publish_lines("Bob", 2, "allowance from 2026-10-01 = 12000").exit_code == 0
+
+    again = run_command("publish Ann")
+    expect again.stdout.starts_with("allowance from 2026-10-01\n  was 12000\n  now 13000\n")
+    expect again.exit_code == 0 and last_line(again) == "Already published as revision 2."
+    expect Peers.revisions.size == 3
+    expect run_command("show --on 2026-10-01").stdout.lines()[1].words().list()
+      == ["allowance", "from", "2026-10-01", "12000"]
   })
 }
 
@@ -737,8 +771,7 @@ test "a line ends where another revision's begins, even if their formulas are th
 
 test "adding a forgotten `to next` stops for review, unless no change was scheduled" {
   with_registry(() => {
-    write_file("opening", demo_opening)
-    expect run_command("publish opening").exit_code == 0
+    publish_demo_opening()
     expect publish_lines("Ann", 1, "basic_rate from 2026-10-01 = 19%").exit_code == 0
     mended = publish_lines("Ann", 1, "basic_rate from 2026-10-01 to next = 19%")
     expect mended.exit_code == 3 and mended.stderr.contains("changed by Ann, in revision 2\n")
@@ -904,6 +937,77 @@ test "expanding keeps tabs" {
     allowance from 2027-04-06 to 2028-04-05 = allowance on 2027-04-05\t+ 500
     allowance from 2028-04-06 = allowance on 2028-04-05\t+ 500
     """))
+}
+
+test "expanding tidies the headings, the line endings and an end that's the last day there is" {
+  text = """
+    # From the spreadsheet\r
+    author: Ann Lee\r
+    rate from 2027-04-06 to 9999-12-31 = 21%  \r
+    base: 007\r
+    reason: Item #4: rates\r\n
+    """
+  expect_expanded(text, printed("""
+    author: Ann Lee
+    reason: Item #4: rates
+    base: 7
+    rate from 2027-04-06 = 21%
+    """))
+}
+
+test "expanding only moves a date that follows `on`, and a `-` after that is a subtraction" {
+  text = """
+    author: Ann Lee
+    reason: Budget
+    base: 1
+    fee from 2027-04-06 yearly until 2028 = cpi - 2026-09-01 + cpi on 2026-09-01-1
+    """
+  expect_expanded(text, printed("""
+    author: Ann Lee
+    reason: Budget
+    base: 1
+    fee from 2027-04-06 to 2028-04-05 = cpi - 2026-09-01 + cpi on 2026-09-01-1
+    fee from 2028-04-06 = cpi - 2026-09-01 + cpi on 2027-09-01-1
+    """))
+}
+
+test "a line whose own date runs on isn't expanded" {
+  text = """
+    author: Ann Lee
+    reason: Budget
+    base: 1
+    fee from 2027-04-06 = cpi on 2027-04-06-1
+    duty from 2027-04-06-1 = 5
+    """
+  expect_expanded(text, failed(2, "a.txt: line 5: expected a date, such as 2027-04-06"))
+}
+
+test "expanding calculates nothing, and a heading's word may be a name" {
+  text = """
+    author: Ann Lee
+    reason: Budget
+    base: 1
+    author from 2027-04-06 = base + 1
+    base from 2027-04-06 to next = 1 / 0
+    tax from 2027-04-06 = bands(5: 20%, 1: 40%)
+    """
+  expect_expanded(text, printed(text))
+}
+
+test "expanding keeps a tab in the author, but not a right-to-left mark" {
+  text = "author: Ann\tLee\nreason: Budget\u{200f} 2027\nbase: 1\nrate from 2027-04-06 = 21%"
+  expect_expanded(text, printed(text.replace("\u{200f}", "\u{fffd}")))
+}
+
+test "a line that ends in a comment isn't expanded" {
+  text = """
+    author: Ann Lee
+    reason: Budget
+    base: 1
+    # This is a comment.
+    rate from 2027-04-06 = 21% # This isn't.
+    """
+  expect_expanded(text, failed(2, "a.txt: line 5: expected the end"))
 }
 
 // ## Sample taxpayers
