@@ -3,9 +3,9 @@
 import ./amendment { Change }
 import ./calendar { Day, Period }
 import ./formula { Formula, Input, Name, Value }
+import ./named_days { NamedDays }
 import ./results { Results }
 import ./tables { Entry, Table }
-import ./timeline { Timeline }
 
 // ## The rules
 
@@ -139,7 +139,7 @@ pub fn check(before: Table, changes: [Change], after: Table) {
 
   for change in changes { check_in_force(change, after) }
 
-  named = NamedDays(changes)
+  named = NamedDays.of(changes)
   both = BothResults { was: Results.of(before), now: Results.of(after) }
   names = Set.of(before.timelines.keys() + after.timelines.keys())
   for name in names {
@@ -169,38 +169,8 @@ fn has_formula(current: Table, name: Name, day: Day, wanted: Formula) -> Bool {
   current.on(name, day) is some(entry) and entry.formula == wanted
 }
 
-// The first day that an amendment names, and the days that it names for each value.
-type NamedDays { first: Day?, by_name: Map<Name, Timeline<Bool>> }
-
-spec fn NamedDays.are_in(self, changes: [Change]) -> Bool {
-  (@first is none or changes.any(change => change.period.first == @first)) and every day: Day {
-    every name: Name {
-      if @by_name.get(name) is some(days) and days.covers(day) {
-        changes.any(change => change.defines(name, day))
-      }
-    }
-  }
-}
-
-fn NamedDays.new(changes: [Change]) -> NamedDays {
-  claim result.are_in(changes)
-
-  var named = NamedDays { first: changes.map(change => change.period.first).min(), by_name: Map() }
-  for change in changes {
-    invariant named.are_in(changes)
-
-    named.by_name.get_or_insert(change.name, Timeline.empty()).splice(change.period, true)
-  }
-
-  named
-}
-
-fn NamedDays.has_all(self, name: Name, period: Period) -> Bool {
-  @by_name.get(name) is some(days) and days.covers_all(period)
-}
-
 fn check_kept(before: Table, changes: [Change], named: NamedDays, after: Table, name: Name) {
-  proved require named.are_in(changes)
+  proved require named.are_of(changes)
   claim if succeeds {
     every day: Day { is_kept(before, changes, after, name, day) }
   }
@@ -245,7 +215,7 @@ fn check_results(
   both: BothResults,
   name: Name,
 ) {
-  proved require named.are_in(changes), both.are_of(before, after)
+  proved require named.are_of(changes), both.are_of(before, after)
   claim if succeeds {
     every day: Day { is_recalculated(before, changes, after, name, day) }
   }
@@ -271,7 +241,7 @@ fn check_first_result(
   name: Name,
   period: Period,
 ) -> Period {
-  proved require named.are_in(changes), both.are_of(before, after)
+  proved require named.are_of(changes), both.are_of(before, after)
   claim if succeeds {
     result.first == period.first and every day: Day {
       if result.has(day) { is_recalculated(before, changes, after, name, day) }

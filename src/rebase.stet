@@ -2,12 +2,11 @@
 import ./amendment { Amendment, Change, Draft }
 import ./audit
 import ./calendar { Day, Period }
-import ./formula { Name }
 import ./history { History, Revision }
+import ./named_days { NamedDays }
 import ./next_change
 import ./recalculate
 import ./tables { Piece, Table }
-import ./timeline { Timeline }
 
 pub type Plan = publish(Revision) | already_published(Revision) | changes_nothing
 
@@ -234,7 +233,7 @@ fn find_own(published: History, draft: Draft) -> Revision? {
 fn find_overlaps(amendment: Amendment, unseen: [Revision]) -> List<Overlap> {
   claim result.is_empty() == every revision in unseen { not overlap(amendment, revision.amendment) }
 
-  our_days = days_defined(amendment.changes)
+  our_days = NamedDays.of(amendment.changes)
   var overlaps = List<Overlap>()
   for revision in unseen {
     overlaps.append(overlaps_with(amendment, our_days, revision))
@@ -244,11 +243,12 @@ fn find_overlaps(amendment: Amendment, unseen: [Revision]) -> List<Overlap> {
 }
 
 // A few yearly lines can stand for thousands of changes, so this doesn't compare every pair.
-fn overlaps_with(amendment: Amendment, our_days: DaysDefined, revision: Revision) -> List<Overlap> {
-  proved require has_days_of(our_days, amendment.changes)
+fn overlaps_with(amendment: Amendment, our_days: NamedDays, revision: Revision) -> List<Overlap> {
+  proved require our_days.are_of(amendment.changes)
   claim result.is_empty() == not overlap(amendment, revision.amendment)
 
-  suspects = revision.amendment.changes.filter(theirs => touches(our_days, theirs))
+  suspects =
+    revision.amendment.changes.filter(theirs => our_days.has_any(theirs.name, theirs.period))
   if suspects.is_empty() { return [] }
 
   by_name = suspects.group_by(theirs => theirs.name)
@@ -273,31 +273,6 @@ fn overlaps_with(amendment: Amendment, our_days: DaysDefined, revision: Revision
   }
 
   overlaps
-}
-
-type DaysDefined = Map<Name, Timeline<Bool>>
-
-spec fn has_days_of(defined: DaysDefined, changes: [Change]) -> Bool {
-  every change in changes {
-    every day: Day {
-      if change.period.has(day) { defined.get(change.name) is some(days) and days.covers(day) }
-    }
-  }
-}
-
-fn days_defined(changes: [Change]) -> DaysDefined {
-  claim has_days_of(result, changes)
-
-  var defined = DaysDefined()
-  for change in changes {
-    defined.get_or_insert(change.name, Timeline.empty()).splice(change.period, true)
-  }
-
-  defined
-}
-
-fn touches(defined: DaysDefined, change: Change) -> Bool {
-  defined.get(change.name) is some(days) and days.covers_any(change.period)
 }
 
 fn shared_days(ours: Change, theirs: Change) -> Period? {
