@@ -1,10 +1,10 @@
 // Decides what becomes of an amendment, given all that has been published since it was written.
-import ./amendment { Amendment, Change, Draft }
+import ./amendment { Amendment, Draft }
 import ./audit
-import ./calendar { Day, Period }
+import ./calendar { Day }
 import ./history { History, Revision }
-import ./named_days { NamedDays }
 import ./next_change
+import ./overlaps { Overlap, is_overlapped }
 import ./recalculate
 import ./tables { Piece, Table }
 
@@ -16,27 +16,6 @@ pub data Refusal { reason: Text }
 // The amendment can't be combined with what has been published since its base. `to_review` has the
 // revisions from there to the last that overlaps, all of which a new base will pass over.
 pub type Review = overlaps(List<Overlap>, to_review: List<Revision>) | breaks_a_rule(reason: Text)
-
-// Our change and one in a later revision both define a value during `period`.
-pub data Overlap { ours: Change, theirs: Change, revision: Int, author: Text, period: Period }
-
-// Whether the two changes define the same value on some day.
-spec fn collide(ours: Change, theirs: Change) -> Bool {
-  ours.name == theirs.name and any day: Day { ours.period.has(day) and theirs.period.has(day) }
-}
-
-spec fn overlap(a: Amendment, b: Amendment) -> Bool {
-  any ours in a.changes {
-    any theirs in b.changes { collide(ours, theirs) }
-  }
-}
-
-// Whether a revision since the amendment's base overlaps it.
-spec fn is_overlapped(published: History, amendment: Amendment) -> Bool {
-  any earlier in published.revisions {
-    earlier.number > amendment.base and overlap(amendment, earlier.amendment)
-  }
-}
 
 // Whether the pieces, laid over the latest table, do just what the amendment says.
 pub spec fn carries_out(pieces: [Piece], amendment: Amendment, published: History) -> Bool {
@@ -125,9 +104,7 @@ pub fn plan(published: History, draft: Draft) -> Plan {
 
   // Nothing is published over a change that its author hasn't seen.
   claim if succeeds and result is :publish(next) {
-    every earlier in published.revisions {
-      earlier.number <= draft.base or not overlap(next.amendment, earlier.amendment)
-    }
+    next.amendment.base == draft.base and not is_overlapped(published, next.amendment)
   }
 
   // Nothing is published twice. A `to next` line relies on each revision coming after its base.
@@ -170,10 +147,10 @@ pub fn plan(published: History, draft: Draft) -> Plan {
   if find_own(published, draft) is some(own) { return :already_published(own) }
 
   amendment = amendment_onto(published, latest, draft)
-  overlaps = find_overlaps(amendment, published.revisions[amendment.base..])
-  if overlaps.last() is some(newest) {
+  found = overlaps.find(published, amendment)
+  if found.last() is some(newest) {
     to_review = copy published.revisions[amendment.base..newest.revision]
-    fail Review.overlaps(overlaps, to_review)
+    fail Review.overlaps(found, to_review)
   }
 
   pieces = checked_pieces(published.table_at(latest), amendment) catch Refusal(refusal) {
@@ -227,58 +204,6 @@ fn find_own(published: History, draft: Draft) -> Revision? {
   }
 
   none
-}
-
-// Returns them in order of revision.
-fn find_overlaps(amendment: Amendment, unseen: [Revision]) -> List<Overlap> {
-  claim result.is_empty() == every revision in unseen { not overlap(amendment, revision.amendment) }
-
-  our_days = NamedDays.of(amendment.changes)
-  var overlaps = List<Overlap>()
-  for revision in unseen {
-    overlaps.append(overlaps_with(amendment, our_days, revision))
-  }
-
-  overlaps
-}
-
-// A few yearly lines can stand for thousands of changes, so this doesn't compare every pair.
-fn overlaps_with(amendment: Amendment, our_days: NamedDays, revision: Revision) -> List<Overlap> {
-  proved require our_days.are_of(amendment.changes)
-  claim result.is_empty() == not overlap(amendment, revision.amendment)
-
-  suspects =
-    revision.amendment.changes.filter(theirs => our_days.has_any(theirs.name, theirs.period))
-  if suspects.is_empty() { return [] }
-
-  by_name = suspects.group_by(theirs => theirs.name)
-  var overlaps = List<Overlap>()
-  for at, ours in amendment.changes {
-    invariant overlaps.is_empty() == every done in amendment.changes[..at] {
-      every theirs in suspects { not collide(done, theirs) }
-    }
-
-    same_name = by_name.get(ours.name) else continue
-    prove every theirs in suspects { theirs.name != ours.name or same_name.has(theirs) }
-    prove every theirs in same_name { suspects.has(theirs) }
-    spec was_empty = overlaps.is_empty()
-    for index, theirs in same_name {
-      invariant overlaps.is_empty()
-        == (was_empty and every done in same_name[..index] { not collide(ours, done) })
-
-      period = shared_days(ours, theirs) else continue
-      author = revision.amendment.author
-      overlaps.push(Overlap { ours, theirs, revision: revision.number, author, period })
-    }
-  }
-
-  overlaps
-}
-
-fn shared_days(ours: Change, theirs: Change) -> Period? {
-  claim (result is not none) == collide(ours, theirs)
-
-  if ours.name == theirs.name { ours.period.shared_with(theirs.period) } else { none }
 }
 
 // Returns the amendment's pieces, once they're known to splice into the table without a gap, and to

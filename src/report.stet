@@ -4,7 +4,8 @@ import ./amendment { Draft }
 import ./bands { Money }
 import ./calendar { Day }
 import ./history { History, Revision }
-import ./rebase { Overlap, Plan, Review }
+import ./overlaps { Overlap }
+import ./rebase { Plan, Review }
 import ./samples { Comparison, Taxpayer }
 import ./tables { Entry, Piece, Table }
 
