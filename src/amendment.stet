@@ -26,7 +26,21 @@ pub Amendment is Json
 // An amendment as its author wrote it. It takes a table to say where its `to next` lines end.
 pub data Draft { author: Text, reason: Text, base: Size, lines: List<Line> }
 
-pub fn Draft.has_to_next(self) -> Bool { @lines.any(line => line.days is :to_next(_)) }
+pub spec fn Draft.has_to_next(self) -> Bool { @lines.any(line => line.days is :to_next(_)) }
+
+// Returns the amendment that this is on any table, or none if it has an end to find.
+pub fn Draft.as_written(self) -> Amendment? {
+  claim (result is none) == @has_to_next()
+  claim if result is some(amendment) { @agrees_with(amendment) }
+
+  var changes = List<Change>()
+  for line in @lines {
+    :fixed(period) = line.days else return none
+    changes.push(Change { name: line.name, period, formula: line.formula })
+  }
+
+  Amendment { author: @author, reason: @reason, base: @base, changes }
+}
 
 // Whether the amendment says just what this does, but for where its `to next` lines end.
 pub spec fn Draft.agrees_with(self, amendment: Amendment) -> Bool {

@@ -1,6 +1,3 @@
-import ./next_change
-import ./tables { Table }
-
 const headings = "author: Ann Lee\nreason: Budget: item #4\nbase: 3\n"
 
 const example = """
@@ -109,7 +106,7 @@ test "a yearly line's changes follow on, each with its dates a year later" (
   text = "{headings}a from {first} yearly until {until.zero_pad(4)} = b on {first}"
   if rest == "02-29" { return }  // The test above shows that this is refused.
 
-  changes = next_change.with_ends(parse(text), Table.empty(), []).changes
+  Amendment { changes, .. } = parse(text).as_written() else panic("it has no `to next` line")
   expect changes.size == until - start + 1
   for at, change in changes {
     date = "{(start + at).zero_pad(4)}-{rest}"

@@ -2,8 +2,6 @@
 import ./amendment { Amendment, Draft }
 import ./amounts { Amount }
 import ./calendar { Day, Period }
-import ./next_change
-import ./tables { Table }
 
 pub fn day(text: Str) -> Day { Day.read(text) else panic("that isn't a date") }
 
@@ -23,7 +21,7 @@ pub fn draft(author: Str, base: Int, changes: Str) -> Draft {
 
 // Returns a draft that has no `to next` line, as it would be published.
 pub fn dated(author: Str, base: Int, changes: Str) -> Amendment {
-  next_change.with_ends(draft(author, base, changes), Table.empty(), [])
+  draft(author, base, changes).as_written() else panic("it has no `to next` line")
 }
 
 pub const first_budget = """

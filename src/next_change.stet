@@ -2,8 +2,8 @@
 import ./amendment { Amendment, Change, Draft, Line }
 import ./calendar { Day, Period }
 import ./definers { Definers }
-import ./formula { Name }
-import ./history { Revision }
+import ./formula { Formula, Name }
+import ./history { History, Revision }
 import ./tables { Table }
 
 spec fn begins(line: Line, name: Name, day: Day) -> Bool {
@@ -11,63 +11,66 @@ spec fn begins(line: Line, name: Name, day: Day) -> Bool {
     and (line.days == :to_next(day) or (line.days is :fixed(period) and period.first == day))
 }
 
-// Whether the value has another formula on the day after `day`, or gains or loses one, or was last
-// defined by another revision, or one of the lines for it begins then.
-spec fn changes_after(
-  current: Table,
-  revisions: [Revision],
-  lines: [Line],
-  name: Name,
-  day: Day,
-) -> Bool {
+spec fn formula_after(revisions: [Revision], name: Name, day: Day) -> Formula? {
+  if history.entry_after(revisions, name, day) is some(entry) { entry.formula } else { none }
+}
+
+// Whether the value has the same formula on both days, and was last defined by the same revision.
+spec fn is_defined_alike(revisions: [Revision], name: Name, day: Day, other: Day) -> Bool {
+  formula_after(revisions, name, day) == formula_after(revisions, name, other)
+    and history.defined_by(revisions, name, day) == history.defined_by(revisions, name, other)
+}
+
+// Whether the value is defined another way on the day after `day`, or a line for it begins then.
+spec fn changes_after(revisions: [Revision], lines: [Line], name: Name, day: Day) -> Bool {
   day < calendar.end_of_time
-    and (current.formula_on(name, day + 1) != current.formula_on(name, day)
-      or history.defined_by(revisions, name, day + 1) != history.defined_by(revisions, name, day)
+    and (not is_defined_alike(revisions, name, day + 1, day)
       or any line in lines { begins(line, name, day + 1) })
 }
 
 // Whether the change ends on the day before its value's next one, or has no end if there's none.
-spec fn runs_to_next(change: Change, lines: [Line], current: Table, revisions: [Revision]) -> Bool {
+spec fn runs_to_next(change: Change, lines: [Line], revisions: [Revision]) -> Bool {
   every day: Day {
     if change.period.has(day) and day < calendar.end_of_time {
-      changes_after(current, revisions, lines, change.name, day) == (day == change.period.last)
+      changes_after(revisions, lines, change.name, day) == (day == change.period.last)
     }
   }
 }
 
 // Whether the amendment says just what the draft does, with each `to next` line's end found.
-pub spec fn has_ends(
-  amendment: Amendment,
-  draft: Draft,
-  current: Table,
-  revisions: [Revision],
-) -> Bool {
+pub spec fn has_ends(amendment: Amendment, draft: Draft, revisions: [Revision]) -> Bool {
   draft.agrees_with(amendment) and every at, line in draft.lines {
-    if line.days is :to_next(_) {
-      runs_to_next(amendment.changes[at], draft.lines, current, revisions)
+    if line.days is :to_next(_) { runs_to_next(amendment.changes[at], draft.lines, revisions) }
+  }
+}
+
+// Whether each `to next` line only replaces days with the same formula and revision as its first.
+pub spec fn keeps_later_changes(amendment: Amendment, draft: Draft, revisions: [Revision]) -> Bool {
+  amendment.changes.size == draft.lines.size and every at, line in draft.lines {
+    every day: Day {
+      if line.days is :to_next(first) and amendment.changes[at].period.has(day) {
+        is_defined_alike(revisions, line.name, day, first)
+      }
     }
   }
 }
 
-// `current` is the table that the revisions add up to.
-pub fn with_ends(draft: Draft, current: Table, revisions: [Revision]) -> Amendment {
-  claim has_ends(result, draft, current, revisions)
-
-  // A `to next` line only replaces days with the same formula and revision as its first.
-  claim every at, line in draft.lines {
-    if line.days is :to_next(first) {
-      every day: Day {
-        if result.changes[at].period.has(day) {
-          current.formula_on(line.name, day) == current.formula_on(line.name, first)
-            and history.defined_by(revisions, line.name, day)
-              == history.defined_by(revisions, line.name, first)
-        }
-      }
-    }
+// Returns what the draft comes to, if it goes onto the table of revision `number`.
+pub fn with_ends(draft: Draft, published: History, number: Int) -> Amendment {
+  require 0 <= number <= published.revisions.size
+  claim if succeeds { has_ends(result, draft, published.revisions[..number]) }
+  claim if succeeds {
+    keeps_later_changes(result, draft, published.revisions[..number])
   }
 
+  claim succeeds == (not draft.has_to_next() or published.table_at(number) returns _)
+
+  // Only a `to next` line needs the table, which takes a while to build, and may be damaged.
+  if draft.as_written() is some(amendment) { return amendment }
+
+  current = published.table_at(number)
+  definers = Definers.of(published.revisions[..number])
   starts = first_days(draft.lines)
-  definers = Definers.of(revisions)
   changes = draft.lines.map(line => change_for(line, starts[line.name], current, definers))
   Amendment { author: draft.author, reason: draft.reason, base: draft.base, changes }
 }

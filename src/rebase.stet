@@ -1,9 +1,8 @@
 // Decides what becomes of an amendment, given all that has been published since it was written.
 import ./amendment { Amendment, Draft }
 import ./audit
-import ./calendar { Day }
 import ./history { History, Revision }
-import ./next_change
+import ./next_change { with_ends }
 import ./overlaps { Overlap, is_overlapped }
 import ./recalculate
 import ./tables { Piece, Table }
@@ -26,7 +25,7 @@ pub spec fn carries_out(pieces: [Piece], amendment: Amendment, published: Histor
 
 // Whether the draft can be worked out from that revision's table, with no gap left.
 spec fn fits(draft: Draft, published: History, number: Int) -> Bool {
-  amendment_onto(published, number, draft) returns amendment
+  with_ends(draft, published, number) returns amendment
     and published.table_at(number) returns before
     and recalculate.pieces_for(before, amendment.changes) returns pieces
     and before.with_pieces(pieces) returns _
@@ -34,7 +33,7 @@ spec fn fits(draft: Draft, published: History, number: Int) -> Bool {
 
 // Whether the draft changes the latest table, by a revision that's over the limit.
 spec fn is_too_large(draft: Draft, published: History) -> Bool {
-  amendment_onto(published, published.revisions.size, draft) returns amendment
+  with_ends(draft, published, published.revisions.size) returns amendment
     and published.table_at(published.revisions.size) returns before
     and recalculate.pieces_for(before, amendment.changes) returns pieces
     and not pieces.is_empty()
@@ -44,33 +43,24 @@ spec fn is_too_large(draft: Draft, published: History) -> Bool {
 // Whether the revision has the draft, with the ends from the table that it went onto.
 spec fn is_own(revision: Revision, draft: Draft, published: History) -> Bool {
   draft.agrees_with(revision.amendment)
-    and amendment_onto(published, revision.number - 1, draft) returns amendment
+    and with_ends(draft, published, revision.number - 1) returns amendment
     and amendment == revision.amendment
 }
 
 pub fn plan(published: History, draft: Draft) -> Plan {
   claim if succeeds and result is :publish(next) {
-    amendment_onto(published, published.revisions.size, draft) returns amendment
+    with_ends(draft, published, published.revisions.size) returns amendment
       and next.amendment == amendment
       and next.number == published.revisions.size + 1
   }
 
   // Its lines are as they were written, and those that run to the next change end there.
   claim if succeeds and result is :publish(next) {
-    published.table_at(published.revisions.size) returns current
-      and next_change.has_ends(next.amendment, draft, current, published.revisions)
+    next_change.has_ends(next.amendment, draft, published.revisions)
   }
 
-  // A `to next` line only replaces days that the same revision defined as its first.
   claim if succeeds and result is :publish(next) {
-    every at, line in draft.lines {
-      every day: Day {
-        if line.days is :to_next(first) and next.amendment.changes[at].period.has(day) {
-          history.defined_by(published.revisions, line.name, day)
-            == history.defined_by(published.revisions, line.name, first)
-        }
-      }
-    }
+    next_change.keeps_later_changes(next.amendment, draft, published.revisions)
   }
 
   // The revision is worked out from the latest table, and readers will accept it.
@@ -96,7 +86,7 @@ pub fn plan(published: History, draft: Draft) -> Plan {
 
   // It only says that nothing changes if the latest table already has every change.
   claim if succeeds and result is :changes_nothing {
-    amendment_onto(published, published.revisions.size, draft) returns amendment
+    with_ends(draft, published, published.revisions.size) returns amendment
       and not is_overlapped(published, amendment)
       and published.table_at(published.revisions.size) returns current
       and every change in amendment.changes { audit.is_in_force(change, current) }
@@ -117,7 +107,7 @@ pub fn plan(published: History, draft: Draft) -> Plan {
 
   // A change to other dates or values is never taken for an overlap.
   claim if fails Review(:overlaps(_, _)) {
-    amendment_onto(published, published.revisions.size, draft) returns amendment
+    with_ends(draft, published, published.revisions.size) returns amendment
       and is_overlapped(published, amendment)
   }
 
@@ -126,7 +116,7 @@ pub fn plan(published: History, draft: Draft) -> Plan {
   claim if draft.base <= published.revisions.size
       and not (draft.has_to_next() and fails history.Damage(_))
       and (every earlier in published.revisions { not is_own(earlier, draft, published) })
-      and amendment_onto(published, published.revisions.size, draft) returns amendment {
+      and with_ends(draft, published, published.revisions.size) returns amendment {
     if is_overlapped(published, amendment) {
       fails Review(:overlaps(_, _))
     } else {
@@ -146,7 +136,7 @@ pub fn plan(published: History, draft: Draft) -> Plan {
   // This comes first, or an amendment that's run again would overlap with itself.
   if find_own(published, draft) is some(own) { return :already_published(own) }
 
-  amendment = amendment_onto(published, latest, draft)
+  amendment = with_ends(draft, published, latest)
   found = overlaps.find(published, amendment)
   if found.last() is some(newest) {
     to_review = copy published.revisions[amendment.base..newest.revision]
@@ -155,7 +145,7 @@ pub fn plan(published: History, draft: Draft) -> Plan {
 
   pieces = checked_pieces(published.table_at(latest), amendment) catch Refusal(refusal) {
     // If it's wrong on its own base too, then it's refused for that, and no colleague is involved.
-    _ = checked_pieces(published.table_at(draft.base), amendment_onto(published, draft.base, draft))
+    _ = checked_pieces(published.table_at(draft.base), with_ends(draft, published, draft.base))
     fail Review.breaks_a_rule(refusal.reason)
   }
 
@@ -174,15 +164,6 @@ fn too_large(size: Int) -> Refusal {
   }
 }
 
-// Returns what the draft comes to on that revision's table. Only a `to next` line needs the table,
-// which takes a while to build.
-fn amendment_onto(published: History, number: Int, draft: Draft) -> Amendment {
-  claim if succeeds { draft.agrees_with(result) }
-
-  if not draft.has_to_next() { return next_change.with_ends(draft, Table.empty(), []) }
-  next_change.with_ends(draft, published.table_at(number), published.revisions[..number])
-}
-
 // The next change may have moved since an earlier run, even by that run's own revision.
 fn find_own(published: History, draft: Draft) -> Revision? {
   claim if succeeds and result is some(own) {
@@ -198,9 +179,7 @@ fn find_own(published: History, draft: Draft) -> Revision? {
   for revision in published.revisions {
     // This spares building the table before every revision.
     if not draft.could_become(revision.amendment) { continue }
-    if revision.amendment == amendment_onto(published, revision.number - 1, draft) {
-      return revision
-    }
+    if revision.amendment == with_ends(draft, published, revision.number - 1) { return revision }
   }
 
   none
