@@ -70,7 +70,7 @@ fn add_lines(edit defined: Definitions, revision: Revision) {
 }
 
 // Returns `period` for as long as one revision last defined the value, or none ever has.
-pub fn Definers.first_part(self, name: Name, period: Period) -> Period {
+pub fn Definers.while_same_revision(self, name: Name, period: Period) -> Period {
   claim result.first == period.first and result.last <= period.last
   claim every day: Day {
     if result.has(day) { @on(name, day) == @on(name, period.first) }

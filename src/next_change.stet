@@ -104,8 +104,9 @@ fn change_for(line: Line, starts: [Day], current: Table, definers: Definers) -> 
   period = match line.days {
     :fixed(period) => period
     :to_next(first) => {
-      same_formula = current.until_redefined(line.name, until_next_start(first, starts))
-      definers.first_part(line.name, same_formula)
+      until_next_line = until_next_start(first, starts)
+      same_formula = current.while_same_formula(line.name, until_next_line)
+      definers.while_same_revision(line.name, same_formula)
     }
   }
 

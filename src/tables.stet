@@ -77,7 +77,7 @@ pub spec fn Table.formula_on(self, name: Name, day: Day) -> Formula? {
 
 // Returns `period` for as long as the value keeps its formula, whatever that comes to, or for as
 // long as it has none.
-pub fn Table.until_redefined(self, name: Name, period: Period) -> Period {
+pub fn Table.while_same_formula(self, name: Name, period: Period) -> Period {
   claim result.first == period.first and result.last <= period.last
   claim every day: Day {
     if result.has(day) { @formula_on(name, day) == @formula_on(name, period.first) }

@@ -38,7 +38,7 @@ test "a period is cut at the edges of a value's spans, and nowhere else" {
   expect current.cut(each("rate", "other", "unknown"), spring) == [spring]
 }
 
-test "a value is redefined where its formula is spelled another way, begins or ends" {
+test "a value keeps its formula until that's spelled another way, begins or ends" {
   var recalculated = piece("rate", period("2027-01-01", "2027-12-31"), "20%")
   recalculated.entry.value = :amount(fixtures.amount("0.3"))
   current = Table.empty().with_pieces([
@@ -55,8 +55,8 @@ test "a value is redefined where its formula is spelled another way, begins or e
     period("2028-01-02"),
     period("9999-12-31"),
   )
-  expect current.until_redefined("rate", period("{expected.first}")) == expected
+  expect current.while_same_formula("rate", period("{expected.first}")) == expected
 
   year = period("2026-06-01", "2027-05-31")
-  expect current.until_redefined(each("rate", "unknown"), year) == year
+  expect current.while_same_formula(each("rate", "unknown"), year) == year
 }
