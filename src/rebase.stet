@@ -47,44 +47,52 @@ spec fn is_own(revision: Revision, draft: Draft, published: History) -> Bool {
     and amendment == revision.amendment
 }
 
+// Whether the amendment has the draft's lines, with their ends from the latest table.
+spec fn has_lines_of(amendment: Amendment, draft: Draft, published: History) -> Bool {
+  with_ends(draft, published, published.revisions.size) returns ended
+    and amendment == ended
+    and next_change.has_ends(amendment, draft, published.revisions)
+    and next_change.keeps_later_changes(amendment, draft, published.revisions)
+}
+
+// Whether no revision has the amendment. A `to next` line relies on each coming after its base.
+spec fn is_unpublished(amendment: Amendment, draft: Draft, published: History) -> Bool {
+  every earlier in published.revisions {
+    earlier.amendment != amendment
+      or (draft.has_to_next() and earlier.number <= earlier.amendment.base)
+  }
+}
+
+// Whether the revision comes next and after its base, and is small enough to read back.
+spec fn can_follow(revision: Revision, published: History) -> Bool {
+  published.is_next(revision)
+    and revision.amendment.base < revision.number
+    and history.size_in_bytes(revision.amendment, revision.pieces) <= history.max_revision_bytes
+}
+
 pub fn plan(published: History, draft: Draft) -> Plan {
+  // The draft's base exists, and any `to next` line has undamaged tables to find its end in.
+  spec can_be_judged =
+    draft.base <= published.revisions.size and not (draft.has_to_next() and fails history.Damage(_))
+  spec is_repeat = any earlier in published.revisions { is_own(earlier, draft, published) }
+
+  // Publishing: it's just what the draft says, never over an unseen change, and never twice.
   claim if succeeds and result is :publish(next) {
-    with_ends(draft, published, published.revisions.size) returns amendment
-      and next.amendment == amendment
-      and next.number == published.revisions.size + 1
+    has_lines_of(next.amendment, draft, published)
+      and carries_out(next.pieces, next.amendment, published)
+      and not is_overlapped(published, next.amendment)
+      and is_unpublished(next.amendment, draft, published)
+      and can_follow(next, published)
   }
 
-  // Its lines are as they were written, and those that run to the next change end there.
-  claim if succeeds and result is :publish(next) {
-    next_change.has_ends(next.amendment, draft, published.revisions)
-  }
-
-  claim if succeeds and result is :publish(next) {
-    next_change.keeps_later_changes(next.amendment, draft, published.revisions)
-  }
-
-  // The revision is worked out from the latest table, and readers will accept it.
-  claim if succeeds and result is :publish(next) {
-    carries_out(next.pieces, next.amendment, published) and published.is_next(next)
-  }
-
-  claim if succeeds and result is :publish(next) {
-    history.size_in_bytes(next.amendment, next.pieces) <= history.max_revision_bytes
-  }
-
-  // It only says that the amendment is published if it is, and then it always does. But a
-  // `to next` line has no ends to go by if the tables are damaged.
+  // Already published: it only says so if it is, and then it always does.
   claim if succeeds and result is :already_published(own) {
     is_own(own, draft, published) and published.revisions.has(own)
   }
 
-  claim if draft.base <= published.revisions.size
-      and not (draft.has_to_next() and fails history.Damage(_))
-      and any earlier in published.revisions { is_own(earlier, draft, published) } {
-    succeeds and result is :already_published(_)
-  }
+  claim if can_be_judged and is_repeat { succeeds and result is :already_published(_) }
 
-  // It only says that nothing changes if the latest table already has every change.
+  // Changing nothing: it only says so if the latest table already has every change.
   claim if succeeds and result is :changes_nothing {
     with_ends(draft, published, published.revisions.size) returns amendment
       and not is_overlapped(published, amendment)
@@ -92,41 +100,30 @@ pub fn plan(published: History, draft: Draft) -> Plan {
       and every change in amendment.changes { audit.is_in_force(change, current) }
   }
 
-  // Nothing is published over a change that its author hasn't seen.
-  claim if succeeds and result is :publish(next) {
-    next.amendment.base == draft.base and not is_overlapped(published, next.amendment)
-  }
+  // A broken rule: a colleague is only blamed for it if the amendment fits its own base.
+  claim if fails Review(:breaks_a_rule(_)) { fits(draft, published, draft.base) }
 
-  // Nothing is published twice. A `to next` line relies on each revision coming after its base.
-  claim if succeeds and result is :publish(next) {
-    next.amendment.base < next.number and every earlier in published.revisions {
-      earlier.amendment != next.amendment
-        or (draft.has_to_next() and earlier.number <= earlier.amendment.base)
-    }
-  }
-
-  // A change to other dates or values is never taken for an overlap.
+  // An overlap: a change to other dates or values is never taken for one, and one always stops.
   claim if fails Review(:overlaps(_, _)) {
     with_ends(draft, published, published.revisions.size) returns amendment
       and is_overlapped(published, amendment)
   }
 
-  // An overlap always stops for review, and an amendment that fits and has none always goes ahead,
-  // unless it's too large.
-  claim if draft.base <= published.revisions.size
-      and not (draft.has_to_next() and fails history.Damage(_))
-      and (every earlier in published.revisions { not is_own(earlier, draft, published) })
-      and with_ends(draft, published, published.revisions.size) returns amendment {
-    if is_overlapped(published, amendment) {
-      fails Review(:overlaps(_, _))
-    } else {
-      succeeds
-        == (fits(draft, published, published.revisions.size) and not is_too_large(draft, published))
-    }
+  claim if can_be_judged
+      and not is_repeat
+      and with_ends(draft, published, published.revisions.size) returns amendment
+      and is_overlapped(published, amendment) {
+    fails Review(:overlaps(_, _))
   }
 
-  // A colleague is only blamed for a broken rule if the amendment fits its own base.
-  claim if fails Review(:breaks_a_rule(_)) { fits(draft, published, draft.base) }
+  // Any other amendment goes ahead exactly when it fits and isn't too large.
+  claim if can_be_judged
+      and not is_repeat
+      and with_ends(draft, published, published.revisions.size) returns amendment
+      and not is_overlapped(published, amendment) {
+    succeeds
+      == (fits(draft, published, published.revisions.size) and not is_too_large(draft, published))
+  }
 
   latest = published.revisions.size
   if draft.base > latest {
