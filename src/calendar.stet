@@ -45,6 +45,13 @@ pub Period is Shown {
 
 pub fn Period.has(self, day: Day) -> Bool { @first <= day <= @last }
 
+// Whether none of these days is covered, though the day before them and the day after them are.
+pub spec fn Period.is_gap_in(self, covers: fn(Day) -> Bool) -> Bool {
+  start_of_time < @first and @last < end_of_time and every day: Day {
+    if Int(@first) - 1 <= Int(day) <= Int(@last) + 1 { covers(day) != @has(day) }
+  }
+}
+
 // Returns the days that are in both periods, or none if there aren't any.
 pub fn Period.shared_with(self, other: Period) -> Period? {
   claim every day: Day {

@@ -23,15 +23,8 @@ pub fn Coverage.add(edit self, pieces: [Piece]) {
     }
   }
 
-  // A gap that it reports is real: those days aren't covered, and the days on either side are.
   claim if fails Gap(gap) {
-    calendar.start_of_time < gap.period.first
-      and gap.period.last < calendar.end_of_time
-      and every day: Day {
-        if Int(gap.period.first) - 1 <= Int(day) <= Int(gap.period.last) + 1 {
-          (old self).has_with(pieces, gap.name, day) != gap.period.has(day)
-        }
-      }
+    gap.period.is_gap_in(day => (old self).has_with(pieces, gap.name, day))
   }
 
   by_name = periods_by_name(pieces)
@@ -80,13 +73,7 @@ fn joined(periods: [Period]) -> Period {
     every day: Day { result.has(day) == is_in_any(periods, day) }
   }
 
-  claim if fails Period(gap) {
-    calendar.start_of_time < gap.first and gap.last < calendar.end_of_time and every day: Day {
-      if Int(gap.first) - 1 <= Int(day) <= Int(gap.last) + 1 {
-        is_in_any(periods, day) != gap.has(day)
-      }
-    }
-  }
+  claim if fails Period(gap) { gap.is_gap_in(day => is_in_any(periods, day)) }
 
   in_order = periods.sorted_by(period => period.first)
   var whole = in_order[0]

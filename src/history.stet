@@ -129,15 +129,8 @@ pub fn History.table_at(self, number: Int) -> Table {
   replay(@revisions[..number])
 }
 
-// Whether the gap's days have no entry after these revisions, and the days on either side do.
 spec fn leaves_gap(revisions: [Revision], gap: tables.Gap) -> Bool {
-  calendar.start_of_time < gap.period.first
-    and gap.period.last < calendar.end_of_time
-    and every day: Day {
-      if Int(gap.period.first) - 1 <= Int(day) <= Int(gap.period.last) + 1 {
-        (entry_after(revisions, gap.name, day) is none) == gap.period.has(day)
-      }
-    }
+  gap.period.is_gap_in(day => entry_after(revisions, gap.name, day) is not none)
 }
 
 // A table for each revision in turn would take too long, so this lays all of their pieces at once.

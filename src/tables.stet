@@ -145,17 +145,10 @@ pub spec fn is_spliced(before: Table, pieces: [Piece], after: Table) -> Bool {
 pub fn Table.with_pieces(take self, pieces: [Piece]) -> Table {
   claim if succeeds { is_spliced(old self, pieces, result) }
   claim if succeeds { agree_outside(pieces, result, old self) }
-
-  // A gap that it reports is real: those days have no entry, and the days on either side do.
   claim if fails Gap(gap) {
-    calendar.start_of_time < gap.period.first
-      and gap.period.last < calendar.end_of_time
-      and every day: Day {
-        if Int(gap.period.first) - 1 <= Int(day) <= Int(gap.period.last) + 1 {
-          (laid_over((old self).on(gap.name, day), pieces, gap.name, day) is none)
-            == gap.period.has(day)
-        }
-      }
+    gap.period.is_gap_in(
+      day => laid_over((old self).on(gap.name, day), pieces, gap.name, day) is not none
+    )
   }
 
   by_name = pieces.group_by(piece => piece.name)

@@ -208,11 +208,7 @@ pub spec fn Timeline.is_unbroken(self) -> Bool {
 // Returns the first days that aren't covered, though there are covered days before and after them.
 pub fn Timeline.first_gap(self) -> Period? {
   claim (result is none) == @is_unbroken()
-  claim if result is some(gap) {
-    calendar.start_of_time < gap.first and gap.last < calendar.end_of_time and every day: Day {
-      if Int(gap.first) - 1 <= Int(day) <= Int(gap.last) + 1 { @covers(day) != gap.has(day) }
-    }
-  }
+  claim if result is some(gap) { gap.is_gap_in(day => @covers(day)) }
 
   for at in 1..@spans.size {
     before = @spans[at - 1].period.last
