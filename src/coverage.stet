@@ -12,7 +12,7 @@ pub spec fn Coverage.has(self, name: Name, day: Day) -> Bool {
 }
 
 pub spec fn Coverage.has_with(self, pieces: [Piece], name: Name, day: Day) -> Bool {
-  @has(name, day) or any piece in pieces { piece.defines(name, day) }
+  @has(name, day) or tables.has_piece(pieces, name, day)
 }
 
 // Adds the pieces' days. It fails if that leaves a gap, though one piece may fill another's.
@@ -58,7 +58,7 @@ fn periods_by_name(pieces: [Piece]) -> Map<Name, List<Period>> {
   claim every name: Name {
     every day: Day {
       (result.get(name) is some(periods) and is_in_any(periods, day))
-        == any piece in pieces { piece.defines(name, day) }
+        == tables.has_piece(pieces, name, day)
     }
   }
 

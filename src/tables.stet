@@ -97,9 +97,13 @@ pub fn Table.while_same_formula(self, name: Name, period: Period) -> Period {
 
 pub spec fn Piece.defines(self, name: Name, day: Day) -> Bool { @name == name and @period.has(day) }
 
+pub spec fn has_piece(pieces: [Piece], name: Name, day: Day) -> Bool {
+  any piece in pieces { piece.defines(name, day) }
+}
+
 // A value's entry on a day, once `pieces` are laid in order over the entry `beneath`.
 pub spec fn laid_over(beneath: Entry?, pieces: [Piece], name: Name, day: Day) -> Entry? {
-  claim (result is not none) == (beneath is not none or is_replaced(pieces, name, day))
+  claim (result is not none) == (beneath is not none or has_piece(pieces, name, day))
 
   top = pieces.last() else return beneath
   if top.defines(name, day) { return top.entry }
@@ -119,19 +123,6 @@ pub proof fn laid_in_turn(earlier: [Piece], later: [Piece]) {
   if later.size > 0 { laid_in_turn(earlier, later[..later.size - 1]) }
 }
 
-spec fn is_replaced(pieces: [Piece], name: Name, day: Day) -> Bool {
-  any piece in pieces { piece.name == name and piece.period.has(day) }
-}
-
-// Whether each value has the same entry in both tables, on every day that it has no piece for.
-spec fn agree_outside(pieces: [Piece], a: Table, b: Table) -> Bool {
-  every name: Name {
-    every day: Day {
-      is_replaced(pieces, name, day) or identical(a.on(name, day), b.on(name, day))
-    }
-  }
-}
-
 // Whether `after` is `before` with the pieces laid over it.
 pub spec fn is_spliced(before: Table, pieces: [Piece], after: Table) -> Bool {
   every name: Name {
@@ -144,7 +135,6 @@ pub spec fn is_spliced(before: Table, pieces: [Piece], after: Table) -> Bool {
 // Splices the pieces in. It fails if that leaves a gap, though one piece may fill another's.
 pub fn Table.with_pieces(take self, pieces: [Piece]) -> Table {
   claim if succeeds { is_spliced(old self, pieces, result) }
-  claim if succeeds { agree_outside(pieces, result, old self) }
   claim if fails Gap(gap) {
     gap.period.is_gap_in(
       day => laid_over((old self).on(gap.name, day), pieces, gap.name, day) is not none
@@ -153,7 +143,6 @@ pub fn Table.with_pieces(take self, pieces: [Piece]) -> Table {
 
   by_name = pieces.group_by(piece => piece.name)
   for name, own in by_name {
-    invariant agree_outside(pieces, self, old self)
     invariant every other: Name {
       every day: Day {
         identical(
@@ -168,8 +157,7 @@ pub fn Table.with_pieces(take self, pieces: [Piece]) -> Table {
     }
 
     prove every piece in own { piece.name == name and pieces.has(piece) }
-    var line = @timelines.swap_remove(name) else Timeline.empty()
-    splice_all(edit line, own)
+    line = overlaid(@timelines.swap_remove(name) else Timeline.empty(), own)
     prove every day: Day {
       identical(line.on(day), laid_over((old self).on(name, day), pieces, name, day))
     } by {
@@ -190,32 +178,25 @@ proof fn only_own_pieces_count(beneath: Entry?, pieces: [Piece], name: Name, day
   )
 }
 
-fn splice_all(edit line: Timeline<Entry>, pieces: [Piece]) {
-  claim every day: Day {
-    pieces.any(piece => piece.period.has(day)) or identical(line.on(day), (old line).on(day))
-  }
-
+// Lays one value's pieces over each other, and then over its timeline.
+fn overlaid(beneath: Timeline<Entry>, pieces: [Piece]) -> Timeline<Entry> {
   claim every name: Name {
     if pieces.all(piece => piece.name == name) {
       every day: Day {
-        identical(line.on(day), laid_over((old line).on(day), pieces, name, day))
+        identical(result.on(day), laid_over(beneath.on(day), pieces, name, day))
       }
     }
   }
 
   spans = pieces.map(piece => Span { period: piece.period, item: piece.entry })
   proof pieces_lie_as_spans(pieces, spans)
-  line = timeline.layered(spans).over(line)
+  timeline.layered(spans).over(beneath)
 }
 
 proof fn pieces_lie_as_spans(pieces: [Piece], spans: [Span<Entry>]) {
   require spans.size == pieces.size
   require every at, piece in pieces {
     spans[at].period == piece.period and identical(spans[at].item, piece.entry)
-  }
-
-  claim every day: Day {
-    pieces.any(piece => piece.period.has(day)) or timeline.top_on(spans, day) is none
   }
 
   claim every name: Name {
