@@ -8,7 +8,11 @@ import ./timeline { Span, Timeline }
 pub type Definers { timelines: Map<Name, Timeline<Int>> }
 
 pub spec fn Definers.on(self, name: Name, day: Day) -> Int? {
-  if @timelines.get(name) is some(line) and line.on(day) is some(number) { number } else { none }
+  if @timelines.get(name) is some(numbers) and numbers.on(day) is some(number) {
+    number
+  } else {
+    none
+  }
 }
 
 pub fn Definers.of(revisions: [Revision]) -> Definers {
@@ -78,10 +82,10 @@ pub fn Definers.while_same_revision(self, name: Name, period: Period) -> Period 
 
   claim result.last == period.last or @on(name, result.last + 1) != @on(name, period.first)
 
-  line = @timelines.get(name) else return period
-  var last = line.steady_until(period.first)
-  while last < period.last and line.on(last + 1) == line.on(period.first) {
-    last = line.steady_until(last + 1)
+  numbers = @timelines.get(name) else return period
+  var last = numbers.steady_until(period.first)
+  while last < period.last and numbers.on(last + 1) == numbers.on(period.first) {
+    last = numbers.steady_until(last + 1)
   }
 
   Period { first: period.first, last: min(last, period.last) }

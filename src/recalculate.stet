@@ -74,12 +74,12 @@ fn Overlay.formula_on(self, name: Name, day: Day) -> read Formula? {
 // except where values use each other, as they may on different days.
 fn Overlay.affected(self) -> List<Name> {
   var users = Users()
-  for name, line in @published.timelines {
-    for span in line.spans { add_user(edit users, name, span.item.formula) }
+  for name, entries in @published.timelines {
+    for span in entries.spans { add_user(edit users, name, span.item.formula) }
   }
 
-  for name, line in @changed {
-    for span in line.spans { add_user(edit users, name, span.item) }
+  for name, formulas in @changed {
+    for span in formulas.spans { add_user(edit users, name, span.item) }
   }
 
   affected = graph.reachable(@changed.keys(), name => users.get(name)?.keys() else []).keys()
@@ -157,7 +157,7 @@ fn Overlay.advance(edit self, name: Name) -> List<Need> {
 // change.
 fn Overlay.steady_part(self, name: Name, inputs: Set<Input>, period: Period) -> Period {
   var part = @published.first_part(name, period)
-  if @changed.get(name) is some(line) { part = up_to(part, line.steady_until(part.first)) }
+  if @changed.get(name) is some(formulas) { part = up_to(part, formulas.steady_until(part.first)) }
   for input in inputs {
     if input.date is not none { continue }
     part = @new_results.first_part(input.name, @old_results.first_part(input.name, part))

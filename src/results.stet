@@ -29,7 +29,7 @@ pub fn Results.of(current: Table) -> Results {
   for name, entries in current.timelines {
     invariant every other: Name {
       if current.timelines.get(other) is some(source) and not _rest.has(other) {
-        timelines.get(other) is some(line) and has_values_in(line, source)
+        timelines.get(other) is some(values) and has_values_in(values, source)
       } else {
         not timelines.has(other)
       }
@@ -41,35 +41,35 @@ pub fn Results.of(current: Table) -> Results {
   Results { timelines }
 }
 
-spec fn has_values_in(line: Timeline<Value>, entries: Timeline<Entry>) -> Bool {
-  every day: Day { line.on(day) == value_in(entries.on(day)) }
+spec fn has_values_in(values: Timeline<Value>, entries: Timeline<Entry>) -> Bool {
+  every day: Day { values.on(day) == value_in(entries.on(day)) }
 }
 
 fn values_in(entries: Timeline<Entry>) -> Timeline<Value> {
   claim has_values_in(result, entries)
 
-  var line = Timeline<Value>.empty()
-  for span in entries.spans { add_or_extend(edit line, span.period, span.item.value) }
-  line
+  var values = Timeline<Value>.empty()
+  for span in entries.spans { add_or_extend(edit values, span.period, span.item.value) }
+  values
 }
 
 pub fn Results.add(edit self, name: Name, period: Period, value: Value) {
   add_or_extend(edit @timelines.get_or_insert(name, Timeline.empty()), period, value)
 }
 
-fn add_or_extend(edit line: Timeline<Value>, period: Period, value: Value) {
+fn add_or_extend(edit values: Timeline<Value>, period: Period, value: Value) {
   claim every day: Day {
-    line.on(day) == if period.has(day) { some(value) } else { (old line).on(day) }
+    values.on(day) == if period.has(day) { some(value) } else { (old values).on(day) }
   }
 
   var first = period.first
-  if line.spans.last() is some(previous)
+  if values.spans.last() is some(previous)
       and previous.period.last + 1 == period.first
       and previous.item == value {
     first = previous.period.first
   }
 
-  line.splice(Period { first, last: period.last }, value)
+  values.splice(Period { first, last: period.last }, value)
 }
 
 // Whether the value has one result all through `period`, or none at all.
@@ -83,6 +83,6 @@ pub spec fn Results.is_steady(self, name: Name, period: Period) -> Bool {
 pub fn Results.first_part(self, name: Name, period: Period) -> Period {
   claim result.first == period.first and result.last <= period.last and @is_steady(name, result)
 
-  line = @timelines.get(name) else return period
-  Period { first: period.first, last: min(period.last, line.steady_until(period.first)) }
+  values = @timelines.get(name) else return period
+  Period { first: period.first, last: min(period.last, values.steady_until(period.first)) }
 }

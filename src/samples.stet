@@ -88,6 +88,6 @@ fn Taxpayer.tax_under(self, entry: Entry) -> Money? {
 }
 
 pub fn Taxpayer.has_bands_in(self, current: Table) -> Bool {
-  line = current.timelines.get(@tax) else return false
-  line.spans.any(span => span.item.value is :bands(_))
+  entries = current.timelines.get(@tax) else return false
+  entries.spans.any(span => span.item.value is :bands(_))
 }

@@ -14,7 +14,7 @@ pub Piece is Json
 
 pub type Table { pub readonly timelines: Map<Name, Timeline<Entry>> = Map() }
   // No value has a gap between its first day and its last.
-  claim every _, line in @timelines { line.is_unbroken() }
+  claim every _, entries in @timelines { entries.is_unbroken() }
 
 pub fn Table.empty() -> Table { Table {} }
 
@@ -26,9 +26,9 @@ pub Gap is Shown {
 
 pub fn Table.on(self, name: Name, day: Day) -> read Entry? {
   // The other claims see a table through this, and `show` prints its spans, so the two must agree.
-  claim (result is not none) == (@timelines.get(name) is some(line) and line.covers(day))
-  claim if @timelines.get(name) is some(line) {
-    every span in line.spans {
+  claim (result is not none) == (@timelines.get(name) is some(entries) and entries.covers(day))
+  claim if @timelines.get(name) is some(entries) {
+    every span in entries.spans {
       not span.period.has(day) or identical(result, some(span.item))
     }
   }
@@ -47,8 +47,8 @@ pub spec fn Table.is_steady(self, name: Name, period: Period) -> Bool {
 pub fn Table.first_part(self, name: Name, period: Period) -> Period {
   claim result.first == period.first and result.last <= period.last and @is_steady(name, result)
 
-  line = @timelines.get(name) else return period
-  Period { first: period.first, last: min(period.last, line.steady_until(period.first)) }
+  entries = @timelines.get(name) else return period
+  Period { first: period.first, last: min(period.last, entries.steady_until(period.first)) }
 }
 
 // Cuts `period` wherever the value's entry changes, and returns the parts in order.
@@ -157,15 +157,15 @@ pub fn Table.with_pieces(take self, pieces: [Piece]) -> Table {
     }
 
     prove every piece in own { piece.name == name and pieces.has(piece) }
-    line = overlaid(@timelines.swap_remove(name) else Timeline.empty(), own)
+    entries = overlaid(@timelines.swap_remove(name) else Timeline.empty(), own)
     prove every day: Day {
-      identical(line.on(day), laid_over((old self).on(name, day), pieces, name, day))
+      identical(entries.on(day), laid_over((old self).on(name, day), pieces, name, day))
     } by {
       only_own_pieces_count((old self).on(name, day), pieces, name, day)
     }
 
-    if line.first_gap() is some(period) { fail Gap { name, period } }
-    @timelines[name] = line
+    if entries.first_gap() is some(period) { fail Gap { name, period } }
+    @timelines[name] = entries
   }
 
   self

@@ -147,9 +147,9 @@ pub fn layered<T: Copy + Owned>(spans: [Span<T>]) -> Timeline<T> {
     return layered(spans[half..]).over(layered(spans[..half]))
   }
 
-  var line = Timeline<T>.empty()
-  for span in spans { line.splice(span.period, span.item) }
-  line
+  var timeline = Timeline<T>.empty()
+  for span in spans { timeline.splice(span.period, span.item) }
+  timeline
 }
 
 proof fn later_spans_are_on_top<T: Copy>(spans: [Span<T>], at: Int) {
