@@ -71,7 +71,7 @@ fn in_doubt(cause: error.Error) -> Failure {
 fn main() -> u8 {
   command = cli.read<Command>("taxtable") catch e { return cli.report(e) }
   with Http = client.new_pool(quiet: true) {
-    lines = run(command) catch e {
+    output = run(command) catch e {
       failure = match e {
         Failure(failure) => failure
         rebase.Refusal(refusal) => Failure(:refused, "the amendment is refused: {refusal.reason}")
@@ -82,36 +82,37 @@ fn main() -> u8 {
         history.Damage(damage) => Failure(:unavailable, "the registry is damaged: {damage}")
       }
 
-      io.print_error("taxtable: {printable(failure.lines)}")
+      message = Output { lines: failure.lines }
+      io.print_error("taxtable: {message.printable()}")
       return failure.trouble.exit_code
     }
 
-    Console.print(if command is :expand(_) { printable_with_tabs(lines) } else { printable(lines) })
+    Console.print(output.printable())
   }
 
   0
 }
 
+data Output { lines: List<Text>, keeps_tabs: Bool = false }
+
 // Other people wrote some of the text, so it mustn't control the terminal or fake a line.
-fn printable(lines: [Text]) -> Text {
-  lines.map(line => printf.replace_control_chars(line)).join("\n")
+fn Output.printable(self) -> Text {
+  safe = @lines.map(line => {
+    if not @keeps_tabs { return printf.replace_control_chars(line) }
+    line.split('\t').map(part => printf.replace_control_chars(part)).join("\t")
+  })
+
+  safe.join("\n")
 }
 
-// An expanded amendment has to keep its tabs, or it wouldn't be the same amendment.
-fn printable_with_tabs(lines: [Text]) -> Text {
-  lines
-    .map(line => line.split('\t').map(part => printf.replace_control_chars(part)).join("\t"))
-    .join("\n")
-}
-
-// Returns the lines to print.
-fn run(command: Command) -> List<Text> {
+fn run(command: Command) -> Output {
   match command {
-    :preview(proposal) => preview(configured_registry(), proposal)
-    :publish(proposal) => publish(configured_registry(), proposal)
-    :expand(file) => expand(file)
-    :show(options) => show(configured_registry(), options)
-    :history => report.revisions(read_history(configured_registry()))
+    :preview(proposal) => Output { lines: preview(configured_registry(), proposal) }
+    :publish(proposal) => Output { lines: publish(configured_registry(), proposal) }
+    // Without its tabs, it wouldn't be the same amendment.
+    :expand(file) => Output { lines: expand(file), keeps_tabs: true }
+    :show(options) => Output { lines: show(configured_registry(), options) }
+    :history => Output { lines: report.revisions(read_history(configured_registry())) }
   }
 }
 
