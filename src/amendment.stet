@@ -189,18 +189,19 @@ fn parse_line(name: Name, edit input: scan.Scanner) -> (Line, Int?) {
 
 fn parse_days(edit input: scan.Scanner) -> Days {
   input.expect_token("from")
-  first = parse_day(edit input)
+  first = parse_period_date(edit input)
   has_end = input.eat_keyword("to", word_letters)
   if has_end and input.eat_keyword("next", word_letters) { return :to_next(first) }
 
-  last = if has_end { parse_day(edit input) } else { calendar.end_of_time }
+  last = if has_end { parse_period_date(edit input) } else { calendar.end_of_time }
   if last < first { fail input.error("the last day is before the first") }
   :fixed(Period { first, last })
 }
 
-fn parse_day(edit input: scan.Scanner) -> Day {
-  Day.read(input.eat_word(date_letters))
-    else fail input.error("expected a date, such as 2027-04-06")
+// Unlike a formula's date, this takes every digit and dash, so `2027-04-06-1` is a mistake.
+fn parse_period_date(edit input: scan.Scanner) -> Day {
+  text = input.eat_word(date_letters)
+  formula.read_date(text, input)
 }
 
 // ## Yearly lines

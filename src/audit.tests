@@ -1,15 +1,6 @@
-import ./fixtures { dated, day, first_budget, period }
+import ./fixtures { amended, budget, changes_in, day, period }
 import ./recalculate
 import ./tables { Piece }
-
-fn changes_in(text: Str) -> List<Change> { dated("Ann", 0, text).changes }
-
-fn amended(take before: Table, text: Str) -> Table {
-  pieces = recalculate.pieces_for(before, changes_in(text))
-  before.with_pieces(pieces)
-}
-
-fn budget() -> Table { amended(Table.empty(), first_budget) }
 
 const raise = "allowance from 2027-01-01 to 2027-12-31 = 11000"
 

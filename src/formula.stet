@@ -174,7 +174,7 @@ table function_named(name: Str) -> Operation? {
 fn parse_value_or_call(edit input: scan.Scanner) -> Expression {
   name = parse_name(edit input)
   if input.eat_keyword("on", name_letters) {
-    return :value(Input { name, date: parse_date(edit input) })
+    return :value(Input { name, date: parse_input_date(edit input) })
   }
 
   if not input.eat_token("(") { return :value(Input { name }) }
@@ -188,12 +188,17 @@ fn parse_value_or_call(edit input: scan.Scanner) -> Expression {
 }
 
 // This takes just a date's ten characters, since a `-` after them is a subtraction.
-fn parse_date(edit input: scan.Scanner) -> Day {
+fn parse_input_date(edit input: scan.Scanner) -> Day {
   _ = input.skip_to_token()
   text = input.rest.first_bytes(10)
-  date = Day.read(text) else fail input.error("expected a date, such as 2027-04-06")
+  date = read_date(text, input)
   input.expect_token(text)
   date
+}
+
+// Reads `text`, which is as much of the input as its caller takes a date to be.
+pub fn read_date(text: Str, input: scan.Scanner) -> Day {
+  Day.read(text) else fail input.error("expected a date, such as 2027-04-06")
 }
 
 // Returns this with each of its dates moved on by `years`, and the rest as it was written.
@@ -207,7 +212,7 @@ pub fn Formula.plus_years(self, years: Int) -> Formula {
     is_date = input.eat_while(name_letters) == "on" and input.skip_to_token() is some('0'..='9')
     moved.add(input.text_since(start))
     if is_date {
-      date = parse_date(edit input) catch _ { panic("the formula has been parsed") }
+      date = parse_input_date(edit input) catch _ { panic("the formula has been parsed") }
       moved.add("{date.plus_years(years)}")
     }
   }

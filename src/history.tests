@@ -1,16 +1,7 @@
-import ./fixtures { dated, day, first_budget }
-import ./recalculate
-
-fn History.amend(edit self, changes: Str) {
-  amendment = dated("Ann", @revisions.size, changes)
-  @add(@next(amendment, recalculate.pieces_for(@table_at(@revisions.size), amendment.changes)))
-}
+import ./fixtures { dated, day, first_budget, history_of }
 
 fn two_revisions() -> History {
-  var history = History.empty()
-  history.amend(first_budget)
-  history.amend("allowance from 2026-01-01 = 11000")
-  history
+  history_of([first_budget, "allowance from 2026-01-01 = 11000"])
 }
 
 test "a backdated revision leaves the earlier table as it was" {

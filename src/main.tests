@@ -6,7 +6,7 @@ import server/scenarios {
   set_peer_behavior, wait, write_file,
 }
 import ./fake_registry { FakeRegistry, Outage }
-import ./fixtures { amendment_text, dated, draft, first_budget }
+import ./fixtures { amendment_text, dated, draft, first_budget, history_of }
 import ./recalculate
 import ./tables { Table }
 
@@ -19,12 +19,7 @@ fn with_registry(scene: fn()) {
 
 // Puts revisions straight into the registry, with one amendment by Ann in each.
 fn seed(amendments: [Str]) {
-  var published = History.empty()
-  for base, changes in amendments {
-    :publish(revision) = rebase.plan(published, draft("Ann", base, changes)) else panic("it's new")
-    Peers.add(json.encode(revision))
-    published.add(revision)
-  }
+  for revision in history_of(amendments).revisions { Peers.add(json.encode(revision)) }
 }
 
 fn printed(text: Str) -> CommandResult { CommandResult { stdout: "{text}\n" } }
@@ -120,8 +115,8 @@ test "a plain number that another program has published with a wrong result show
     Peers.add(json.encode(History.empty().next(first, pieces)))
     expect run_command("show") == printed("Revision 1\nrate  from 2026-01-01  0.25 = 20%")
 
-    write("Bob", 1, "rate from 2026-01-01 = 20%")
-    expect run_command("publish Bob").stdout.contains("  was 0.25 = 20%\n  now 20%\n")
+    expect publish_lines("Bob", 1, "rate from 2026-01-01 = 20%").stdout
+      .contains("  was 0.25 = 20%\n  now 20%\n")
   })
 }
 
@@ -148,11 +143,15 @@ fn write(author: Str, base: Int, changes: Str) {
   write_file(author, amendment_text(author, base, changes))
 }
 
+fn preview_lines(author: Str, base: Int, changes: Str) -> CommandResult {
+  write(author, base, changes)
+  run_command("preview {author}")
+}
+
 test "a preview shows each cut span before and after, and publishes nothing" {
   with_registry(() => {
     seed(three_revisions[..2])
-    write("Bob", 2, "rate from 2025-12-01 to 2027-01-31 = 21%")
-    expect run_command("preview Bob") == printed("""
+    expect preview_lines("Bob", 2, "rate from 2025-12-01 to 2027-01-31 = 21%") == printed("""
       half from 2026-01-01 to 2026-12-31
         was 0.1 = rate / 2
         now 0.105 = rate / 2
@@ -178,8 +177,7 @@ test "a preview shows each cut span before and after, and publishes nothing" {
 test "a preview shows an overlap from both sides" {
   with_registry(() => {
     seed(three_revisions[..2])
-    write("Bob", 1, "rate from 2026-06-01 to 2027-01-31 = 21%")
-    expect run_command("preview Bob") == failed(3, """
+    expect preview_lines("Bob", 1, "rate from 2026-06-01 to 2027-01-31 = 21%") == failed(3, """
       stopped for review, and nothing was published
       rate from 2027-01-01 to 2027-01-31 was also changed by Ann, in revision 2
         theirs: rate from 2027-01-01 = 22%
@@ -197,8 +195,7 @@ test "a review shows a change that the new base would pass over, though it doesn
   with_registry(() => {
     later_year = "rate from 2028-01-01 to 2028-12-31 = 25%"
     seed(["rate from 2026-01-01 = 20%", later_year, "rate from 2027-01-01 to 2027-02-28 = 22%"])
-    write("Bob", 1, "rate from 2027-01-01 to 2027-12-31 = 21%")
-    review = run_command("publish Bob").stderr
+    review = publish_lines("Bob", 1, "rate from 2027-01-01 to 2027-12-31 = 21%").stderr
     expect review.ends_with("set its base to 3.\n")
 
     // Bob may well agree to start his twelve months in March, which takes them into 2028.
@@ -209,8 +206,7 @@ test "a review shows a change that the new base would pass over, though it doesn
 test "a preview says when two changes only break a rule together" {
   with_registry(() => {
     seed([first_budget, "higher_threshold from 2027-01-01 = 15000"])
-    write("Bob", 1, "allowance from 2026-01-01 = 20000")
-    expect run_command("preview Bob") == failed(3, """
+    expect preview_lines("Bob", 1, "allowance from 2026-01-01 = 20000") == failed(3, """
       stopped for review, and nothing was published
       It fits its base, but not the revisions since: on 2027-01-01, income_tax is invalid: its bands don't ascend, as 15000 comes after 20000
       """)
@@ -222,18 +218,15 @@ test "a faulty amendment is explained" {
     seed([first_budget])
     expect run_command("preview Bob") == failed(2, "Bob: no such file or folder")
 
-    write("Bob", 1, "allowance = 1")
-    expect run_command("preview Bob") == failed(2, "Bob: line 4: expected `from`")
+    expect preview_lines("Bob", 1, "allowance = 1") == failed(2, "Bob: line 4: expected `from`")
 
-    write("Bob", 1, "higher_threshold from 2027-01-01 = 9000")
-    expect run_command("preview Bob") == failed(
+    expect preview_lines("Bob", 1, "higher_threshold from 2027-01-01 = 9000") == failed(
       1,
       "the amendment is refused: on 2027-01-01, income_tax is invalid: "
         + "its bands don't ascend, as 9000 comes after 10000",
     )
 
-    write("Bob", 1, "allowance from 2025-01-01 to 2025-12-30 = 9000")
-    expect run_command("preview Bob") == failed(
+    expect preview_lines("Bob", 1, "allowance from 2025-01-01 to 2025-12-30 = 9000") == failed(
       1,
       "the amendment is refused: "
         + "allowance would have no definition from 2025-12-31 to 2025-12-31",
@@ -268,12 +261,10 @@ fn publish_demo_opening() {
 
 test "what's published is what was previewed, and running it again changes nothing" {
   with_registry(() => {
-    write("Ann", 0, first_budget)
-    expect last_line(run_command("publish Ann")) == "Published as revision 1."
+    expect last_line(publish_lines("Ann", 0, first_budget)) == "Published as revision 1."
     first = run_command("show")
 
-    write("Bob", 1, "allowance from 2026-01-01 = 11000")
-    preview = run_command("preview Bob").stdout
+    preview = preview_lines("Bob", 1, "allowance from 2026-01-01 = 11000").stdout
     expect run_command("publish Bob")
       == CommandResult { stdout: preview.replace("Would be published", "Published") }
     expect run_command("publish Bob")
@@ -281,8 +272,7 @@ test "what's published is what was previewed, and running it again changes nothi
     expect income_tax() == "20% over 11000, 40% over 41000"
     expect run_command("show --revision 1") == first
 
-    write("Cy", 2, raise_allowance)
-    expect run_command("publish Cy")
+    expect publish_lines("Cy", 2, raise_allowance)
       == printed("The table already says this, so there's nothing to publish.")
     expect Peers.revisions.size == 2
   })
@@ -292,8 +282,7 @@ test "a colleague who commits first, to another value, causes a rebase" {
   with_registry(() => {
     seed([first_budget, widen_band])
     Peers.race_next_commit()
-    write("Bob", 1, raise_allowance)
-    result = run_command("publish Bob")
+    result = publish_lines("Bob", 1, raise_allowance)
     expect last_line(result) == "Published as revision 3, rebased from 1 onto 2."
     expect result.stdout.contains("  was 45000 = allowance + band_width\n  now 46000 = ")
     expect income_tax() == "20% over 11000, 40% over 46000"
@@ -304,8 +293,7 @@ test "a colleague who commits first, to the same days, causes a review" {
   with_registry(() => {
     seed([first_budget, "allowance from 2027-06-01 = 12000"])
     Peers.race_next_commit()
-    write("Bob", 1, raise_allowance)
-    expect run_command("publish Bob").exit_code == 3
+    expect publish_lines("Bob", 1, raise_allowance).exit_code == 3
     expect income_tax() == "20% over 12000, 40% over 42000"
   })
 }
@@ -342,19 +330,17 @@ test "a file that's run again reports its own revision, and leaves a later chang
 test "nothing is published if staging fails, or the commit is refused" {
   with_registry(() => {
     seed([first_budget])
-    write("Bob", 1, raise_allowance)
     path = each("/stages", "/revisions/2")
     set_peer_behavior("registry", Behavior { path, response: :status(403) })
-    expect run_command("publish Bob").exit_code == 4 and Peers.revisions.size == 1
+    expect publish_lines("Bob", 1, raise_allowance).exit_code == 4 and Peers.revisions.size == 1
   })
 }
 
 test "a stage that the registry discards publishes nothing, and is sent again by the next run" {
   with_registry(() => {
     seed([first_budget])
-    write("Bob", 1, raise_allowance)
     Peers.discard_next_stage()
-    expect run_command("publish Bob").exit_code == 4 and Peers.revisions.size == 1
+    expect publish_lines("Bob", 1, raise_allowance).exit_code == 4 and Peers.revisions.size == 1
     expect last_line(run_command("publish Bob")) == "Published as revision 2."
     expect income_tax() == "20% over 11000, 40% over 41000"
   })
@@ -362,9 +348,9 @@ test "a stage that the registry discards publishes nothing, and is sent again by
 
 test "a part that's damaged on its way isn't published, whether or not it's still JSON" {
   with_registry(() => {
-    write("Ann", 0, "rate from 2026-01-01 = 20%")
     Peers.damage_next_part(`"0.2"`, each(`"0.3"`, `e"sra,`))
-    expect run_command("publish Ann").exit_code == 4 and Peers.revisions.is_empty()
+    expect publish_lines("Ann", 0, "rate from 2026-01-01 = 20%").exit_code == 4
+      and Peers.revisions.is_empty()
     expect last_line(run_command("publish Ann")) == "Published as revision 1."
     expect run_command("show") == printed("Revision 1\nrate  from 2026-01-01  20%")
   })
@@ -384,10 +370,9 @@ test "more parts than are sent at once are joined into just the planned revision
 test "a commit that only a gateway has answered isn't reported as published" {
   with_registry(() => {
     seed([first_budget])
-    write("Bob", 1, raise_allowance)
     response = each(200, 202, 204)
     set_peer_behavior("registry", Behavior { path: "/revisions/2", response: :status(response) })
-    result = run_command("publish Bob")
+    result = publish_lines("Bob", 1, raise_allowance)
     expect Peers.revisions.size == 1
     expect result.exit_code == 5 and result.stdout == ""
   })
@@ -396,28 +381,24 @@ test "a commit that only a gateway has answered isn't reported as published" {
 test "a commit that's made, but isn't answered with 201, is found in the history" {
   with_registry(() => {
     seed([first_budget])
-    write("Bob", 1, raise_allowance)
     Peers.confirm_next_commit_with(200)
-    expect last_line(run_command("publish Bob")) == "Published as revision 2."
+    expect last_line(publish_lines("Bob", 1, raise_allowance)) == "Published as revision 2."
   })
 }
 
 test "a commit whose reply is lost is found in the history" {
   with_registry(() => {
     seed([first_budget])
-    write("Bob", 1, raise_allowance)
     set_peer_behavior("registry", Behavior { path: "/revisions/2", delay: 40s })
-    expect last_line(run_command("publish Bob")) == "Published as revision 2."
+    expect last_line(publish_lines("Bob", 1, raise_allowance)) == "Published as revision 2."
   })
 }
 
 test "a commit that lands late is reported as in doubt, and isn't repeated" {
   with_registry(() => {
     seed([first_budget])
-    write("Bob", 1, raise_allowance)
     set_peer_behavior("registry", Behavior { path: "/revisions/2", response: :late(20s) })
-    result = run_command("publish Bob")
-    expect result.exit_code == 5 and result.stderr.contains("It may have been published.")
+    expect is_in_doubt(publish_lines("Bob", 1, raise_allowance))
 
     wait(1m)
     expect last_line(run_command("publish Bob")) == "Already published as revision 2."
@@ -446,23 +427,22 @@ test "a commit that's made just as a gateway takes over is in doubt, and is foun
   })
 }
 
-type Unconfirmed = Int where 200 <= it <= 599 and it != 201
-type Unreadable = Int where 300 <= it <= 599
+type NotCreatedStatus = Int where 200 <= it <= 599 and it != 201
+type UnsuccessfulStatus = Int where 300 <= it <= 599
 
 test "whatever a commit's reply says, it's in doubt if the revisions then can't be read" (
   is_committed: Bool,
-  to_commit: (Unconfirmed, u16?),
-  afterward: (Unreadable, u16?),
+  to_commit: (NotCreatedStatus, u16?),
+  afterward: (UnsuccessfulStatus, u16?),
 ) {
   with_registry(() => {
-    write("Ann", 0, raise_allowance)
     Peers.go_down_at_next_commit(Outage {
       is_committed,
       to_commit: gateway_reply(to_commit.0, to_commit.1),
       afterward: gateway_reply(afterward.0, afterward.1),
     })
 
-    expect is_in_doubt(run_command("publish Ann"))
+    expect is_in_doubt(publish_lines("Ann", 0, raise_allowance))
   })
 }
 
@@ -544,8 +524,7 @@ fn three_years(first: Int, later: Int) -> List<Text> {
 
 test "a yearly line is published as the lines that it stands for" {
   with_registry(() => {
-    write("Ann", 0, uprating)
-    expect last_line(run_command("publish Ann")) == "Published as revision 1."
+    expect last_line(publish_lines("Ann", 0, uprating)) == "Published as revision 1."
     expect allowances() == three_years(12380, 12660)
 
     expanded = run_command("expand Ann").stdout
@@ -591,11 +570,11 @@ test "a correction's later years are reported, and the earlier revision keeps it
 test "a colleague's correction only stops an amendment if they break a rule together" {
   with_registry(() => {
     seed([uprating, correction])
-    write("Cy", 1, "income_tax from 2027-04-06 to 2028-04-05 = bands(allowance: 20%, 12400: 40%)")
-    expect run_command("publish Cy").exit_code == 3
+    narrow_band = "income_tax from 2027-04-06 to 2028-04-05 = bands(allowance: 20%, 12400: 40%)"
+    expect publish_lines("Cy", 1, narrow_band).exit_code == 3
 
-    write("Cy", 1, winter_rise)
-    expect last_line(run_command("publish Cy")) == "Published as revision 3, rebased from 1 onto 2."
+    expect last_line(publish_lines("Cy", 1, winter_rise))
+      == "Published as revision 3, rebased from 1 onto 2."
     expect allowances() == three_years(13460, 13710)
   })
 }
@@ -631,8 +610,7 @@ test "a rule that's broken in a later year, a missing date or a circle is refuse
         "on 2027-09-01, a value is calculated from itself, by way of cpi",
       ),
     )
-    write("Di", 3, change)
-    expect run_command("publish Di") == failed(1, "the amendment is refused: {reason}")
+    expect publish_lines("Di", 3, change) == failed(1, "the amendment is refused: {reason}")
     expect Peers.revisions.size == 3
   })
 }
@@ -666,11 +644,9 @@ fn latest_changes() -> Text {
 test "a `to next` line is published as an ordinary one, and the later years flow on from it" {
   with_registry(() => {
     seed([scheduled])
-    write("Ann", 1, winter_rise)
-    ordinary = run_command("preview Ann")
+    ordinary = preview_lines("Ann", 1, winter_rise)
 
-    write("Ann", 1, autumn_rise)
-    expect run_command("preview Ann") == ordinary
+    expect preview_lines("Ann", 1, autumn_rise) == ordinary
     expect run_command("publish Ann")
       == CommandResult { stdout: ordinary.stdout.replace("Would be published", "Published") }
     expect latest_changes() == "allowance from 2026-10-01 to 2027-04-05 = 13000"
@@ -681,8 +657,7 @@ test "a `to next` line is published as an ordinary one, and the later years flow
 test "a line ends at another line or at an edge of the value's days, but not at a new result" {
   with_registry(() => {
     seed([scheduled, autumn_rise])
-    write("Ann", 2, five_lines)
-    expect last_line(run_command("publish Ann")) == "Published as revision 3."
+    expect last_line(publish_lines("Ann", 2, five_lines)) == "Published as revision 3."
     expect latest_changes() == """
       limit from 2026-06-01 = 50000
       relief from 2026-10-01 to 2026-12-31 = 400
@@ -696,12 +671,11 @@ test "a line ends at another line or at an edge of the value's days, but not at 
 test "a line on an old base runs to a colleague's change, even one that just beats its commit" {
   with_registry(() => {
     seed([scheduled, autumn_rise, five_lines])
-    write("Bob", 3, "levy from 2028-03-01 = 3%")
-    expect run_command("publish Bob").exit_code == 0
+    expect publish_lines("Bob", 3, "levy from 2028-03-01 = 3%").exit_code == 0
     if each(false, true) { Peers.race_next_commit() }
 
-    write("Cy", 3, "levy from 2027-07-01 to next = 2.5%")
-    expect last_line(run_command("publish Cy")) == "Published as revision 5, rebased from 3 onto 4."
+    expect last_line(publish_lines("Cy", 3, "levy from 2027-07-01 to next = 2.5%"))
+      == "Published as revision 5, rebased from 3 onto 4."
     expect latest_changes() == "levy from 2027-07-01 to 2028-02-29 = 2.5%"
     expect run_command("show --on 2028-03-01").stdout
       .words()
@@ -1088,8 +1062,8 @@ test "a colleague's name can't control the terminal" {
     expect run_command("publish odd").exit_code == 0
     expect run_command("history").stdout.starts_with("Revision 1, by Eve\u{fffd}[2J: Budget\n")
 
-    write("Bob", 0, first_budget)
-    expect run_command("publish Bob").stderr.contains("changed by Eve\u{fffd}[2J, in revision 1\n")
+    expect publish_lines("Bob", 0, first_budget).stderr
+      .contains("changed by Eve\u{fffd}[2J, in revision 1\n")
   })
 }
 

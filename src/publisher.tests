@@ -2,7 +2,7 @@
 import json
 import system { FakeEnv }
 import web
-import ./fixtures { draft }
+import ./fixtures { draft, history_of }
 
 with Env = FakeEnv {
   vars: Map.of_pairs([
@@ -11,22 +11,19 @@ with Env = FakeEnv {
   ]),
 }
 
+const new_rate = "rate from 2026-01-01 = 1"
+
 // Publishes a line whose staging succeeds. After `replies`, no call gets a connection.
 fn publish_with(replies: [web.SendResult]) {
   unreachable = List.filled(10, web.SendResult.not_sent(:timed_out))
   var published = History.empty()
   with Http = web.FakeHttp { replies: [web.reply(204)] + replies + unreachable } {
-    _ = publish(
-      registry.from_settings(),
-      edit published,
-      draft("Ann", 0, "rate from 2026-01-01 = 1"),
-    )
+    _ = publish(registry.from_settings(), edit published, draft("Ann", 0, new_rate))
   }
 }
 
 fn page_by(author: Str) -> web.SendResult {
-  :publish(revision) = rebase.plan(History.empty(), draft(author, 0, "rate from 2026-01-01 = 1"))
-    else panic("it's new")
+  revision = history_of([new_rate], author).revisions[0]
   web.reply(200, json.object().raw_list("revisions", [json.encode(revision)]).finish())
 }
 

@@ -1,18 +1,12 @@
 import json
 import random
-import ./fixtures { day, draft, first_budget, period }
+import ./fixtures { day, draft, first_budget, history_of, period, publish }
 import ./formula
 import ./model { Edit, Model, Rule, Slot }
 
-fn publish(edit published: History, amendment: Draft) {
-  :publish(revision) = plan(published, amendment) else panic("there's something to publish")
-  published.add(revision)
-}
-
 // Returns the first budget, and then a change by Bob.
 fn after_bob(changes: Str) -> History {
-  var published = History.empty()
-  publish(edit published, draft("Ann", 0, first_budget))
+  var published = history_of([first_budget])
   publish(edit published, draft("Bob", 1, changes))
   published
 }
@@ -115,8 +109,7 @@ test "two authors get the same table in either order, or are stopped in either o
 }
 
 fn table_after(first: Draft, second: Draft) -> List<Text?>? {
-  var published = History.empty()
-  publish(edit published, draft("Cy", 0, first_budget))
+  var published = history_of([first_budget], "Cy")
   publish(edit published, first)
   publish(edit published, second) catch Review(_) { return none }
 

@@ -1,16 +1,9 @@
-import ./fixtures { dated, day, first_budget, period }
+import ./fixtures { amended, budget, changes_in, day, period }
 import ./model { Edit, Model }
 import ./tables
 
-fn amended(take published: Table, changes: Str) -> Table {
-  pieces = pieces_for(published, dated("Ann", 0, changes).changes)
-  published.with_pieces(pieces)
-}
-
-fn budget() -> Table { amended(Table.empty(), first_budget) }
-
 fn pieces_of(published: Table, changes: Str) -> List<Text> {
-  pieces = pieces_for(published, dated("Ann", 0, changes).changes)
+  pieces = pieces_for(published, changes_in(changes))
   pieces.map(piece => "{piece.name} {piece.period}: {piece.entry.value}")
 }
 
@@ -159,7 +152,7 @@ fn expect_tidy(published: Table, pieces: [Piece]) {
 
 // Returns the table after the edits, or none if they're refused.
 fn after_edits(take published: Table, edits: [Edit]) -> Table? {
-  changes = dated("Ann", 0, model.written(edits)).changes
+  changes = changes_in(model.written(edits))
   pieces = pieces_for(published, changes) catch _ { return none }
   expect_tidy(published, pieces)
   published.with_pieces(pieces) catch _ { none }

@@ -1,5 +1,5 @@
 import ./amounts { Amount }
-import ./fixtures { draft }
+import ./fixtures { draft, history_of, publish }
 import ./formula { Value }
 
 // ## Entries
@@ -28,12 +28,6 @@ fn Edit.written(self, percent: Int) -> Text {
   "{@rate.name} from 2026-0{first}-01 to 2026-0{last}-28 = {percent}%"
 }
 
-fn publish(edit published: History, changes: Str) {
-  next = draft("Ann", published.revisions.size, changes)
-  :publish(revision) = rebase.plan(published, next) else panic("each change is new")
-  published.add(revision)
-}
-
 // Returns what the review says, or none if the amendment goes ahead.
 fn review_of(published: History, ours: Draft) -> Text? {
   _ = rebase.plan(published, ours) catch Review(reason) { return review(reason).join("\n") }
@@ -45,10 +39,10 @@ test "a review's new base gets past the overlaps, and past no change that it has
   ours: Edit,
   seen: Base,
 ) {
-  var published = History.empty()
-  publish(edit published, "low from 2026-01-01 = 0%\nhigh from 2026-01-01 = 0%")
+  var published = history_of(["low from 2026-01-01 = 0%\nhigh from 2026-01-01 = 0%"])
   for at, change in theirs {
-    publish(edit published, "{change.written(at + 1)}\nextra{at} from 2026-01-01 = 1")
+    changes = "{change.written(at + 1)}\nextra{at} from 2026-01-01 = 1"
+    publish(edit published, draft("Ann", at + 1, changes))
   }
 
   message = review_of(published, draft("Bob", seen, ours.written(50))) else return

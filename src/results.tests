@@ -1,5 +1,4 @@
-import ./fixtures { amount, dated, day, period }
-import ./recalculate
+import ./fixtures { amended, amount, day, period }
 
 test "a result is steady for as long as it stays the same, whatever its formulas" {
   text = """
@@ -7,8 +6,7 @@ test "a result is steady for as long as it stays the same, whatever its formulas
     rate from 2027-01-01 to 2027-12-31 = 1 / 5
     rate from 2028-01-01 = 21%
     """
-  pieces = recalculate.pieces_for(Table.empty(), dated("Ann", 0, text).changes)
-  found = Results.of(Table.empty().with_pieces(pieces))
+  found = Results.of(amended(Table.empty(), text))
   expect found.first_part("rate", period("2025-01-01")) == period("2025-01-01", "2025-12-31")
   expect found.first_part("rate", period("2026-06-01")) == period("2026-06-01", "2027-12-31")
   expect found.on("rate", day("2025-12-31")) is none
