@@ -759,11 +759,22 @@ test "adding a forgotten `to next` stops for review, unless no change was schedu
 // ## Expanding
 
 // Runs `expand`, with no registry and no settings.
-fn expect_expanded(text: Str, expected: CommandResult) {
+fn expect_file_expanded(text: Str, expected: CommandResult) {
   scenarios.run(main, autostart: false, () => {
     write_file("a.txt", text)
     expect run_command("expand a.txt") == expected
   })
+}
+
+const headings = "author: Ann Lee\nreason: Budget\nbase: 1\n"
+
+fn expect_expanded(lines: Str, expanded: Str) {
+  expect_file_expanded("{headings}{lines}", printed("{headings}{expanded}"))
+}
+
+// The first of `lines` is the file's line 4.
+fn expect_mistake(lines: Str, message: Str) {
+  expect_file_expanded("{headings}{lines}", failed(2, "a.txt: {message}"))
 }
 
 test "an amendment is expanded in the file's order, after its headings" {
@@ -776,7 +787,7 @@ test "an amendment is expanded in the file's order, after its headings" {
     allowance from 2027-04-06 yearly until 2029 = round_up(allowance on 2027-04-05 * cpi on 2026-09-01 / cpi on 2025-09-01, 10)
     basic_rate from 2027-04-06 = 21%
     """
-  expect_expanded(text, printed("""
+  expect_file_expanded(text, printed("""
     author: Ann Lee
     reason: Uprating
     base: 1
@@ -788,75 +799,50 @@ test "an amendment is expanded in the file's order, after its headings" {
 }
 
 test "expanding moves a formula's dates, and leaves the rest as it's written" {
-  text = """
-    author: Ann Lee
-    reason: Uprating
-    base: 1
+  lines = """
     duty from 2027-03-01 to 2029-03-01 yearly until 2029 = duty on 2027-02-28*102%  + 2027 - on
     yearly from 2027-01-01 yearly until 2027 = on on 2027-01-01
     """
-  expect_expanded(text, printed("""
-    author: Ann Lee
-    reason: Uprating
-    base: 1
+  expect_expanded(lines, """
     duty from 2027-03-01 to 2028-02-29 = duty on 2027-02-28*102%  + 2027 - on
     duty from 2028-03-01 to 2029-02-28 = duty on 2028-02-28*102%  + 2027 - on
     duty from 2029-03-01 to 2029-03-01 = duty on 2029-02-28*102%  + 2027 - on
     yearly from 2027-01-01 = on on 2027-01-01
-    """))
+    """)
 }
 
 test "a line that reads a later day isn't expanded" {
-  text = """
-    author: Ann Lee
-    reason: Uprating
-    base: 1
+  lines = """
     relief from 2028-03-01 = allowance on 2028-02-29
     allowance from 2027-04-06 = 12000 * cpi on 2027-04-07
     """
-  expect_expanded(
-    text,
-    failed(2, "a.txt: line 5: it uses cpi on 2027-04-07, which is after its own first day"),
-  )
+  expect_mistake(lines, "line 5: it uses cpi on 2027-04-07, which is after its own first day")
 }
 
 test "a line that defines a yearly line's days again isn't expanded" {
-  text = """
-    author: Ann Lee
-    reason: Uprating
-    base: 1
+  lines = """
     allowance from 2027-04-06 yearly until 2029 = allowance on 2027-04-05 + 100
     duty from 2028-03-01 = 5
     allowance from 2035-01-01 to 2035-12-31 = 15000
     """
-  expect_expanded(
-    text,
-    failed(2, "a.txt: line 6: line 4 already defines allowance on some of these days"),
-  )
+  expect_mistake(lines, "line 6: line 4 already defines allowance on some of these days")
 }
 
 test "expanding prints `to next` in place of an end, and `next` is still a name" {
-  text = """
-    author: Ann Lee
-    reason: Autumn statement
-    base: 1
+  lines = """
     allowance from 2026-10-01  to  next  =  13000
     allowance from 2028-04-06 yearly until 2029 = allowance on 2028-04-05 + 100
     next from 2027-01-01 to next = next on 2026-12-31 + 1
     """
-  expect_expanded(text, printed("""
-    author: Ann Lee
-    reason: Autumn statement
-    base: 1
+  expect_expanded(lines, """
     allowance from 2026-10-01 to next = 13000
     allowance from 2028-04-06 to 2029-04-05 = allowance on 2028-04-05 + 100
     allowance from 2029-04-06 = allowance on 2029-04-05 + 100
     next from 2027-01-01 to next = next on 2026-12-31 + 1
-    """))
+    """)
 }
 
 test "expanding leaves `to next` as it is, even before a line with the same formula" {
-  headings = "author: Ann Lee\nreason: Bring the rise forward\nbase: 1\n"
   rise = "allowance from 2027-04-06 = 13000\nallowance from 2026-10-01 to next = 13000"
   duties = """
     duty from 2026-04-06 to 2027-04-05 = 5
@@ -868,33 +854,24 @@ test "expanding leaves `to next` as it is, even before a line with the same form
     (rise, rise),
     ("duty from 2026-04-06 yearly until 2028 = 5\nduty from 2026-01-01 to next = 5", duties),
   )
-  expect_expanded("{headings}{lines}\n", printed("{headings}{expanded}"))
+  expect_expanded("{lines}\n", expanded)
 }
 
 test "a `to next` line that's also yearly isn't expanded" {
-  text = """
-    author: Ann Lee
-    reason: Autumn statement
-    base: 1
+  lines = """
     relief from 2026-10-01 to next = 400
     allowance from 2027-04-06 to next yearly until 2029 = allowance on 2027-04-05 + 100
     """
-  expect_expanded(text, failed(2, "a.txt: line 5: a `to next` line can't be yearly"))
+  expect_mistake(lines, "line 5: a `to next` line can't be yearly")
 }
 
 test "a `to next` line whose first day is already defined isn't expanded" {
-  text = """
-    author: Ann Lee
-    reason: Autumn statement
-    base: 1
+  lines = """
     relief from 2026-10-01 to next = 400
     allowance from 2026-04-06 to 2026-10-01 = 12000
     allowance from 2026-10-01 to next = 13000
     """
-  expect_expanded(
-    text,
-    failed(2, "a.txt: line 6: line 5 already defines allowance on some of these days"),
-  )
+  expect_mistake(lines, "line 6: line 5 already defines allowance on some of these days")
 }
 
 test "expanding keeps tabs" {
@@ -904,7 +881,7 @@ test "expanding keeps tabs" {
     base: 1
     allowance from 2027-04-06 yearly until 2028 = allowance on 2027-04-05\t+ 500
     """
-  expect_expanded(text, printed("""
+  expect_file_expanded(text, printed("""
     author: Ann Lee
     reason: Budget\t2027
     base: 1
@@ -921,7 +898,7 @@ test "expanding tidies the headings, the line endings and an end that's the last
     base: 007\r
     reason: Item #4: rates\r\n
     """
-  expect_expanded(text, printed("""
+  expect_file_expanded(text, printed("""
     author: Ann Lee
     reason: Item #4: rates
     base: 7
@@ -930,58 +907,41 @@ test "expanding tidies the headings, the line endings and an end that's the last
 }
 
 test "expanding only moves a date that follows `on`, and a `-` after that is a subtraction" {
-  text = """
-    author: Ann Lee
-    reason: Budget
-    base: 1
-    fee from 2027-04-06 yearly until 2028 = cpi - 2026-09-01 + cpi on 2026-09-01-1
-    """
-  expect_expanded(text, printed("""
-    author: Ann Lee
-    reason: Budget
-    base: 1
+  lines = "fee from 2027-04-06 yearly until 2028 = cpi - 2026-09-01 + cpi on 2026-09-01-1"
+  expect_expanded(lines, """
     fee from 2027-04-06 to 2028-04-05 = cpi - 2026-09-01 + cpi on 2026-09-01-1
     fee from 2028-04-06 = cpi - 2026-09-01 + cpi on 2027-09-01-1
-    """))
+    """)
 }
 
 test "a line whose own date runs on isn't expanded" {
-  text = """
-    author: Ann Lee
-    reason: Budget
-    base: 1
+  lines = """
     fee from 2027-04-06 = cpi on 2027-04-06-1
     duty from 2027-04-06-1 = 5
     """
-  expect_expanded(text, failed(2, "a.txt: line 5: expected a date, such as 2027-04-06"))
+  expect_mistake(lines, "line 5: expected a date, such as 2027-04-06")
 }
 
 test "expanding calculates nothing, and a heading's word may be a name" {
-  text = """
-    author: Ann Lee
-    reason: Budget
-    base: 1
+  lines = """
     author from 2027-04-06 = base + 1
     base from 2027-04-06 to next = 1 / 0
     tax from 2027-04-06 = bands(5: 20%, 1: 40%)
     """
-  expect_expanded(text, printed(text))
+  expect_expanded(lines, lines)
 }
 
 test "expanding keeps a tab in the author, but not a right-to-left mark" {
   text = "author: Ann\tLee\nreason: Budget\u{200f} 2027\nbase: 1\nrate from 2027-04-06 = 21%"
-  expect_expanded(text, printed(text.replace("\u{200f}", "\u{fffd}")))
+  expect_file_expanded(text, printed(text.replace("\u{200f}", "\u{fffd}")))
 }
 
 test "a line that ends in a comment isn't expanded" {
-  text = """
-    author: Ann Lee
-    reason: Budget
-    base: 1
+  lines = """
     # This is a comment.
     rate from 2027-04-06 = 21% # This isn't.
     """
-  expect_expanded(text, failed(2, "a.txt: line 5: expected the end"))
+  expect_mistake(lines, "line 5: expected the end")
 }
 
 // ## Sample taxpayers
