@@ -2,31 +2,22 @@
 import json
 import tasks
 import server/scenarios {
-  Behavior, CommandResult, FakeResponse, Peers, peer_address, run_command, set_peer,
-  set_peer_behavior, wait, write_file,
+  Behavior, CommandResult, FakeResponse, Peers, run_command, set_peer, set_peer_behavior, wait,
+  write_file,
 }
-import ./fake_registry { FakeRegistry, Outage }
-import ./fixtures { amendment_text, dated, draft, first_budget, history_of }
+import ./fixtures { amendment_text, amount, dated, draft, first_budget }
+import ./history { History }
+import ./rebase
 import ./recalculate
 import ./tables { Table }
+import ./scenes/fake_registry { FakeRegistry, Outage }
+import ./scenes/harness {
+  allowances, demo_opening, failed, income_tax, last_line, preview_lines, printed,
+  publish_demo_opening, publish_lines, raise_allowance, seed, winter_rise, with_registry,
+  without_registry, write,
+}
 
 with scenarios, Peers = FakeRegistry()
-
-fn with_registry(scene: fn()) {
-  variables: [Str] = ["REGISTRY_URL={peer_address("registry")}", "REGISTRY_TOKEN=placeholder-token"]
-  scenarios.run(main, autostart: false, settings: variables, scene)
-}
-
-// Puts revisions straight into the registry, with one amendment by Ann in each.
-fn seed(amendments: [Str]) {
-  for revision in history_of(amendments).revisions { Peers.add(json.encode(revision)) }
-}
-
-fn printed(text: Str) -> CommandResult { CommandResult { stdout: "{text}\n" } }
-
-fn failed(exit_code: u8, message: Str) -> CommandResult {
-  CommandResult { exit_code, stderr: "taxtable: {message}\n" }
-}
 
 // ## Reading
 
@@ -111,7 +102,7 @@ test "a plain number that another program has published with a wrong result show
   with_registry(() => {
     first = dated("Ann", 0, "rate from 2026-01-01 = 20%")
     var pieces = recalculate.pieces_for(Table.empty(), first.changes)
-    pieces[0].entry.value = :amount(fixtures.amount("0.25"))
+    pieces[0].entry.value = :amount(amount("0.25"))
     Peers.add(json.encode(History.empty().next(first, pieces)))
     expect run_command("show") == printed("Revision 1\nrate  from 2026-01-01  0.25 = 20%")
 
@@ -130,23 +121,13 @@ test "a registry that fails is reported, and isn't taken to be empty" {
 }
 
 test "the registry's address has to be set" {
-  scenarios.run(main, autostart: false, () => {
+  without_registry(() => {
     result = run_command("show")
     expect result.exit_code == 2 and result.stderr.contains("REGISTRY_URL")
   })
 }
 
 // ## Previewing
-
-// Writes an amendment to a file that has its author's name.
-fn write(author: Str, base: Int, changes: Str) {
-  write_file(author, amendment_text(author, base, changes))
-}
-
-fn preview_lines(author: Str, base: Int, changes: Str) -> CommandResult {
-  write(author, base, changes)
-  run_command("preview {author}")
-}
 
 test "a preview shows each cut span before and after, and publishes nothing" {
   with_registry(() => {
@@ -236,28 +217,7 @@ test "a faulty amendment is explained" {
 
 // ## Publishing
 
-fn last_line(result: CommandResult) -> Text { result.stdout.lines().last() else "" }
-
-fn publish_lines(author: Str, base: Int, changes: Str) -> CommandResult {
-  write(author, base, changes)
-  run_command("publish {author}")
-}
-
-// Returns what the table says of income tax in 2027.
-fn income_tax() -> Text {
-  shown = run_command("show --on 2027-06-01").stdout
-  row = shown.lines().first_where(line => line.starts_with("income_tax")) else panic("it's defined")
-  row.cut_text(" = ").0.split_text("  ").last() else panic("a row has cells")
-}
-
-const demo_opening: [u8] = embed "../demo/opening.txt"
-const raise_allowance = "allowance from 2027-01-01 = 11000"
 const widen_band = "band_width from 2027-01-01 = 35000"
-
-fn publish_demo_opening() {
-  write_file("opening", demo_opening)
-  expect run_command("publish opening").exit_code == 0
-}
 
 test "what's published is what was previewed, and running it again changes nothing" {
   with_registry(() => {
@@ -505,14 +465,6 @@ const uprating = """
   """
 
 const correction = "cpi from 2026-09-01 to 2026-09-30 = 103.5"
-const winter_rise = "allowance from 2026-10-01 to 2027-04-05 = 13000"
-
-// Returns each span of the allowance that's calculated, with its result.
-fn allowances() -> List<Text> {
-  shown = run_command("show").stdout
-  rows = shown.lines().filter(line => line.starts_with("allowance") and line.contains(" = "))
-  rows.map(row => row.cut_text(" = ").0.words().list()[1..].join(" "))
-}
 
 fn three_years(first: Int, later: Int) -> List<Text> {
   [
@@ -754,194 +706,6 @@ test "adding a forgotten `to next` stops for review, unless no change was schedu
     same = publish_lines("Ann", 2, "allowance from 2026-10-01 to next = 13000")
     expect same.exit_code == 0 and last_line(same) == "Already published as revision 3."
   })
-}
-
-// ## Expanding
-
-// Runs `expand`, with no registry and no settings.
-fn expect_file_expanded(text: Str, expected: CommandResult) {
-  scenarios.run(main, autostart: false, () => {
-    write_file("a.txt", text)
-    expect run_command("expand a.txt") == expected
-  })
-}
-
-const headings = "author: Ann Lee\nreason: Budget\nbase: 1\n"
-
-fn expect_expanded(lines: Str, expanded: Str) {
-  expect_file_expanded("{headings}{lines}", printed("{headings}{expanded}"))
-}
-
-// The first of `lines` is the file's line 4.
-fn expect_mistake(lines: Str, message: Str) {
-  expect_file_expanded("{headings}{lines}", failed(2, "a.txt: {message}"))
-}
-
-test "an amendment is expanded in the file's order, after its headings" {
-  text = """
-    base: 1
-    reason: Uprating
-    author: Ann Lee
-
-    # By September's index.
-    allowance from 2027-04-06 yearly until 2029 = round_up(allowance on 2027-04-05 * cpi on 2026-09-01 / cpi on 2025-09-01, 10)
-    basic_rate from 2027-04-06 = 21%
-    """
-  expect_file_expanded(text, printed("""
-    author: Ann Lee
-    reason: Uprating
-    base: 1
-    allowance from 2027-04-06 to 2028-04-05 = round_up(allowance on 2027-04-05 * cpi on 2026-09-01 / cpi on 2025-09-01, 10)
-    allowance from 2028-04-06 to 2029-04-05 = round_up(allowance on 2028-04-05 * cpi on 2027-09-01 / cpi on 2026-09-01, 10)
-    allowance from 2029-04-06 = round_up(allowance on 2029-04-05 * cpi on 2028-09-01 / cpi on 2027-09-01, 10)
-    basic_rate from 2027-04-06 = 21%
-    """))
-}
-
-test "expanding moves a formula's dates, and leaves the rest as it's written" {
-  lines = """
-    duty from 2027-03-01 to 2029-03-01 yearly until 2029 = duty on 2027-02-28*102%  + 2027 - on
-    yearly from 2027-01-01 yearly until 2027 = on on 2027-01-01
-    """
-  expect_expanded(lines, """
-    duty from 2027-03-01 to 2028-02-29 = duty on 2027-02-28*102%  + 2027 - on
-    duty from 2028-03-01 to 2029-02-28 = duty on 2028-02-28*102%  + 2027 - on
-    duty from 2029-03-01 to 2029-03-01 = duty on 2029-02-28*102%  + 2027 - on
-    yearly from 2027-01-01 = on on 2027-01-01
-    """)
-}
-
-test "a line that reads a later day isn't expanded" {
-  lines = """
-    relief from 2028-03-01 = allowance on 2028-02-29
-    allowance from 2027-04-06 = 12000 * cpi on 2027-04-07
-    """
-  expect_mistake(lines, "line 5: it uses cpi on 2027-04-07, which is after its own first day")
-}
-
-test "a line that defines a yearly line's days again isn't expanded" {
-  lines = """
-    allowance from 2027-04-06 yearly until 2029 = allowance on 2027-04-05 + 100
-    duty from 2028-03-01 = 5
-    allowance from 2035-01-01 to 2035-12-31 = 15000
-    """
-  expect_mistake(lines, "line 6: line 4 already defines allowance on some of these days")
-}
-
-test "expanding prints `to next` in place of an end, and `next` is still a name" {
-  lines = """
-    allowance from 2026-10-01  to  next  =  13000
-    allowance from 2028-04-06 yearly until 2029 = allowance on 2028-04-05 + 100
-    next from 2027-01-01 to next = next on 2026-12-31 + 1
-    """
-  expect_expanded(lines, """
-    allowance from 2026-10-01 to next = 13000
-    allowance from 2028-04-06 to 2029-04-05 = allowance on 2028-04-05 + 100
-    allowance from 2029-04-06 = allowance on 2029-04-05 + 100
-    next from 2027-01-01 to next = next on 2026-12-31 + 1
-    """)
-}
-
-test "expanding leaves `to next` as it is, even before a line with the same formula" {
-  rise = "allowance from 2027-04-06 = 13000\nallowance from 2026-10-01 to next = 13000"
-  duties = """
-    duty from 2026-04-06 to 2027-04-05 = 5
-    duty from 2027-04-06 to 2028-04-05 = 5
-    duty from 2028-04-06 = 5
-    duty from 2026-01-01 to next = 5
-    """
-  (lines, expanded) = each(
-    (rise, rise),
-    ("duty from 2026-04-06 yearly until 2028 = 5\nduty from 2026-01-01 to next = 5", duties),
-  )
-  expect_expanded("{lines}\n", expanded)
-}
-
-test "a `to next` line that's also yearly isn't expanded" {
-  lines = """
-    relief from 2026-10-01 to next = 400
-    allowance from 2027-04-06 to next yearly until 2029 = allowance on 2027-04-05 + 100
-    """
-  expect_mistake(lines, "line 5: a `to next` line can't be yearly")
-}
-
-test "a `to next` line whose first day is already defined isn't expanded" {
-  lines = """
-    relief from 2026-10-01 to next = 400
-    allowance from 2026-04-06 to 2026-10-01 = 12000
-    allowance from 2026-10-01 to next = 13000
-    """
-  expect_mistake(lines, "line 6: line 5 already defines allowance on some of these days")
-}
-
-test "expanding keeps tabs" {
-  text = """
-    author: Ann Lee
-    reason: Budget\t2027
-    base: 1
-    allowance from 2027-04-06 yearly until 2028 = allowance on 2027-04-05\t+ 500
-    """
-  expect_file_expanded(text, printed("""
-    author: Ann Lee
-    reason: Budget\t2027
-    base: 1
-    allowance from 2027-04-06 to 2028-04-05 = allowance on 2027-04-05\t+ 500
-    allowance from 2028-04-06 = allowance on 2028-04-05\t+ 500
-    """))
-}
-
-test "expanding tidies the headings, the line endings and an end that's the last day there is" {
-  text = """
-    # From the spreadsheet\r
-    author: Ann Lee\r
-    rate from 2027-04-06 to 9999-12-31 = 21%  \r
-    base: 007\r
-    reason: Item #4: rates\r\n
-    """
-  expect_file_expanded(text, printed("""
-    author: Ann Lee
-    reason: Item #4: rates
-    base: 7
-    rate from 2027-04-06 = 21%
-    """))
-}
-
-test "expanding only moves a date that follows `on`, and a `-` after that is a subtraction" {
-  lines = "fee from 2027-04-06 yearly until 2028 = cpi - 2026-09-01 + cpi on 2026-09-01-1"
-  expect_expanded(lines, """
-    fee from 2027-04-06 to 2028-04-05 = cpi - 2026-09-01 + cpi on 2026-09-01-1
-    fee from 2028-04-06 = cpi - 2026-09-01 + cpi on 2027-09-01-1
-    """)
-}
-
-test "a line whose own date runs on isn't expanded" {
-  lines = """
-    fee from 2027-04-06 = cpi on 2027-04-06-1
-    duty from 2027-04-06-1 = 5
-    """
-  expect_mistake(lines, "line 5: expected a date, such as 2027-04-06")
-}
-
-test "expanding calculates nothing, and a heading's word may be a name" {
-  lines = """
-    author from 2027-04-06 = base + 1
-    base from 2027-04-06 to next = 1 / 0
-    tax from 2027-04-06 = bands(5: 20%, 1: 40%)
-    """
-  expect_expanded(lines, lines)
-}
-
-test "expanding keeps a tab in the author, but not a right-to-left mark" {
-  text = "author: Ann\tLee\nreason: Budget\u{200f} 2027\nbase: 1\nrate from 2027-04-06 = 21%"
-  expect_file_expanded(text, printed(text.replace("\u{200f}", "\u{fffd}")))
-}
-
-test "a line that ends in a comment isn't expanded" {
-  lines = """
-    # This is a comment.
-    rate from 2027-04-06 = 21% # This isn't.
-    """
-  expect_mistake(lines, "line 5: expected the end")
 }
 
 // ## Sample taxpayers
