@@ -5,215 +5,16 @@ import server/scenarios {
   Behavior, CommandResult, FakeResponse, Peers, run_command, set_peer, set_peer_behavior, wait,
   write_file,
 }
-import ./fixtures { amendment_text, amount, dated, draft, first_budget }
+import ./fixtures { draft, first_budget }
 import ./history { History }
 import ./rebase
-import ./recalculate
-import ./tables { Table }
 import ./scenes/fake_registry { FakeRegistry, Outage }
 import ./scenes/harness {
   allowances, demo_opening, failed, income_tax, last_line, preview_lines, printed,
-  publish_demo_opening, publish_lines, raise_allowance, seed, winter_rise, with_registry,
-  without_registry, write,
+  publish_demo_opening, publish_lines, raise_allowance, seed, winter_rise, with_registry, write,
 }
 
 with scenarios, Peers = FakeRegistry()
-
-// ## Reading
-
-const three_revisions: [Str] = [
-  "rate from 2026-01-01 = 20%\nhalf from 2026-01-01 = rate / 2",
-  "rate from 2027-01-01 = 22%",
-  "rate from 2026-07-01 to 2026-12-31 = 21%",
-]
-
-test "the table is shown at any revision, and on any day" {
-  with_registry(() => {
-    expect run_command("show") == printed("Revision 0\nNo values are defined.")
-
-    seed(three_revisions)
-    expect run_command("show") == printed("""
-      Revision 3
-      half  from 2026-01-01 to 2026-06-30  0.1 = rate / 2
-      half  from 2026-07-01 to 2026-12-31  0.105 = rate / 2
-      half  from 2027-01-01                0.11 = rate / 2
-      rate  from 2026-01-01 to 2026-06-30  20%
-      rate  from 2026-07-01 to 2026-12-31  21%
-      rate  from 2027-01-01                22%
-      """)
-    expect run_command("show --revision 2 --on 2026-12-31") == printed("""
-      Revision 2
-      half  from 2026-01-01 to 2026-12-31  0.1 = rate / 2
-      rate  from 2026-01-01 to 2026-12-31  20%
-      """)
-    expect run_command("show --revision 4")
-      == failed(1, "there's no revision 4, as the latest is 3")
-    expect run_command("show --on 2026-13-01").exit_code == 2
-  })
-}
-
-test "the history lists each revision's author, reason and changes" {
-  with_registry(() => {
-    expect run_command("history") == printed("Nothing has been published.")
-
-    seed(three_revisions)
-    lines = run_command("history").stdout.lines().map(line => Text(line))
-    expect lines.size == 10 and lines[7] == "Revision 3, by Ann: Budget"
-    expect lines[8] == "  fingerprint {json.parse(Peers.revisions[2]).at("fingerprint").text()}"
-    expect lines[9] == "  rate from 2026-07-01 to 2026-12-31 = 21%"
-  })
-}
-
-test "a revision that has been changed is never shown, but those before it are" {
-  with_registry(() => {
-    seed(three_revisions)
-    first = run_command("show --revision 1")
-
-    Peers.tamper(2, "0.22", "0.25")
-    expect run_command("show")
-      == failed(4, "the registry is damaged: revision 2 doesn't match its fingerprint")
-
-    Peers.tamper(2, "0.25", "lots")
-    expect run_command("show").stderr.contains("revision 2 can't be read")
-    expect run_command("show --revision 1") == first
-  })
-}
-
-test "a revision that's skipped, or leaves a gap, is damage even if its fingerprint is right" {
-  with_registry(() => {
-    first = dated("Ann", 0, "rate from 2026-01-01 to 2026-12-31 = 20%\nrate from 2028-01-01 = 21%")
-    pieces = recalculate.pieces_for(Table.empty(), first.changes)
-    Peers.add(json.encode(History.empty().next(first, pieces)))
-    write("Bob", 1, "other from 2026-01-01 = 1")
-    command = each("show", "publish Bob")
-    expect run_command(command) == failed(
-      4,
-      "the registry is damaged: "
-        + "after revision 1, rate would have no definition from 2027-01-01 to 2027-12-31",
-    )
-
-    Peers.tamper(1, `"number":1`, `"number":2`)
-    expect run_command(command)
-      == failed(4, "the registry is damaged: revision 1 is missing or out of order")
-  })
-}
-
-test "a plain number that another program has published with a wrong result shows that result" {
-  with_registry(() => {
-    first = dated("Ann", 0, "rate from 2026-01-01 = 20%")
-    var pieces = recalculate.pieces_for(Table.empty(), first.changes)
-    pieces[0].entry.value = :amount(amount("0.25"))
-    Peers.add(json.encode(History.empty().next(first, pieces)))
-    expect run_command("show") == printed("Revision 1\nrate  from 2026-01-01  0.25 = 20%")
-
-    expect publish_lines("Bob", 1, "rate from 2026-01-01 = 20%").stdout
-      .contains("  was 0.25 = 20%\n  now 20%\n")
-  })
-}
-
-test "a registry that fails is reported, and isn't taken to be empty" {
-  with_registry(() => {
-    set_peer("registry", each(:down, :stall, :status(401), :status(404), :status(503)))
-    result = run_command(each("show", "history"))
-    expect result.exit_code == 4 and result.stdout == ""
-    expect result.stderr.starts_with("taxtable: the registry failed: ")
-  })
-}
-
-test "the registry's address has to be set" {
-  without_registry(() => {
-    result = run_command("show")
-    expect result.exit_code == 2 and result.stderr.contains("REGISTRY_URL")
-  })
-}
-
-// ## Previewing
-
-test "a preview shows each cut span before and after, and publishes nothing" {
-  with_registry(() => {
-    seed(three_revisions[..2])
-    expect preview_lines("Bob", 2, "rate from 2025-12-01 to 2027-01-31 = 21%") == printed("""
-      half from 2026-01-01 to 2026-12-31
-        was 0.1 = rate / 2
-        now 0.105 = rate / 2
-      half from 2027-01-01 to 2027-01-31
-        was 0.11 = rate / 2
-        now 0.105 = rate / 2
-      rate from 2025-12-01 to 2025-12-31
-        was not defined
-        now 21%
-      rate from 2026-01-01 to 2026-12-31
-        was 20%
-        now 21%
-      rate from 2027-01-01 to 2027-01-31
-        was 22%
-        now 21%
-
-      Would be published as revision 3.
-      """)
-    expect Peers.revisions.size == 2
-  })
-}
-
-test "a preview shows an overlap from both sides" {
-  with_registry(() => {
-    seed(three_revisions[..2])
-    expect preview_lines("Bob", 1, "rate from 2026-06-01 to 2027-01-31 = 21%") == failed(3, """
-      stopped for review, and nothing was published
-      rate from 2027-01-01 to 2027-01-31 was also changed by Ann, in revision 2
-        theirs: rate from 2027-01-01 = 22%
-        yours:  rate from 2026-06-01 to 2027-01-31 = 21%
-      A new base lets you overwrite any of these changes, so check your edits against them:
-      Revision 2, by Ann: Budget
-        fingerprint {json.parse(Peers.revisions[1]).at("fingerprint").text()}
-        rate from 2027-01-01 = 22%
-      Once you've agreed what should stand, edit the amendment and set its base to 2.
-      """)
-  })
-}
-
-test "a review shows a change that the new base would pass over, though it doesn't overlap yet" {
-  with_registry(() => {
-    later_year = "rate from 2028-01-01 to 2028-12-31 = 25%"
-    seed(["rate from 2026-01-01 = 20%", later_year, "rate from 2027-01-01 to 2027-02-28 = 22%"])
-    review = publish_lines("Bob", 1, "rate from 2027-01-01 to 2027-12-31 = 21%").stderr
-    expect review.ends_with("set its base to 3.\n")
-
-    // Bob may well agree to start his twelve months in March, which takes them into 2028.
-    expect review.contains(later_year)
-  })
-}
-
-test "a preview says when two changes only break a rule together" {
-  with_registry(() => {
-    seed([first_budget, "higher_threshold from 2027-01-01 = 15000"])
-    expect preview_lines("Bob", 1, "allowance from 2026-01-01 = 20000") == failed(3, """
-      stopped for review, and nothing was published
-      It fits its base, but not the revisions since: on 2027-01-01, income_tax is invalid: its bands don't ascend, as 15000 comes after 20000
-      """)
-  })
-}
-
-test "a faulty amendment is explained" {
-  with_registry(() => {
-    seed([first_budget])
-    expect run_command("preview Bob") == failed(2, "Bob: no such file or folder")
-
-    expect preview_lines("Bob", 1, "allowance = 1") == failed(2, "Bob: line 4: expected `from`")
-
-    expect preview_lines("Bob", 1, "higher_threshold from 2027-01-01 = 9000") == failed(
-      1,
-      "the amendment is refused: on 2027-01-01, income_tax is invalid: "
-        + "its bands don't ascend, as 9000 comes after 10000",
-    )
-
-    expect preview_lines("Bob", 1, "allowance from 2025-01-01 to 2025-12-30 = 9000") == failed(
-      1,
-      "the amendment is refused: "
-        + "allowance would have no definition from 2025-12-31 to 2025-12-31",
-    )
-  })
-}
 
 // ## Publishing
 
@@ -705,97 +506,5 @@ test "adding a forgotten `to next` stops for review, unless no change was schedu
     expect publish_lines("Ann", 2, "allowance from 2026-10-01 = 13000").exit_code == 0
     same = publish_lines("Ann", 2, "allowance from 2026-10-01 to next = 13000")
     expect same.exit_code == 0 and last_line(same) == "Already published as revision 3."
-  })
-}
-
-// ## Sample taxpayers
-
-const taxpayers = """
-  name,tax,income
-  Low,income_tax,9000
-  "Lee, Mid",income_tax,25000.50
-  High,income_tax,60000
-  Shop,levy,1000
-  Typo,incom_tax,1000
-  """
-
-test "each sample's tax is shown before and after, for each period" {
-  with_registry(() => {
-    seed([
-      first_budget + "\nlevy from 2026-01-01 = bands(0: 1%)",
-      "basic_rate from 2027-01-01 = 25%",
-    ])
-    write("Bob", 2, "allowance from 2026-07-01 = 11000")
-    write_file("people.csv", taxpayers)
-    result = run_command("{each("preview", "publish")} Bob --samples people.csv")
-    expect result.stdout.split_text("\n\n").get(1) == """
-      Taxpayer  Tax           Income  Period                           Before     After   Change
-      Low       income_tax   9000.00  from 2026-07-01 to 2026-12-31      0.00      0.00     0.00
-      Low       income_tax   9000.00  from 2027-01-01                    0.00      0.00     0.00
-      Lee, Mid  income_tax  25000.50  from 2026-07-01 to 2026-12-31   3000.10   2800.10  -200.00
-      Lee, Mid  income_tax  25000.50  from 2027-01-01                 3750.13   3500.13  -250.00
-      High      income_tax  60000.00  from 2026-07-01 to 2026-12-31  14000.00  13600.00  -400.00
-      High      income_tax  60000.00  from 2027-01-01                15500.00  15100.00  -400.00
-      Shop      levy         1000.00  not affected
-      Typo      incom_tax    1000.00  no such set of bands
-      """
-  })
-}
-
-test "a tax that's new has no result before it, and a rise has a sign" {
-  with_registry(() => {
-    seed(["levy from 2027-01-01 = bands(0: 1%)"])
-    write("Bob", 1, "levy from 2026-01-01 = bands(0: 2%)")
-    write_file("people.csv", "name,tax,income\nShop,levy,1000\n")
-    expect run_command("preview Bob --samples people.csv").stdout.split_text("\n\n").get(1) == """
-      Taxpayer  Tax    Income  Period                         Before  After  Change
-      Shop      levy  1000.00  from 2026-01-01 to 2026-12-31       -  20.00       -
-      Shop      levy  1000.00  from 2027-01-01                 10.00  20.00  +10.00
-      """
-  })
-}
-
-test "a sample that names a number is marked so, even when that number changes" {
-  with_registry(() => {
-    seed([first_budget])
-    write("Bob", 1, raise_allowance)
-    write_file("people.csv", "name,tax,income\nSlip,allowance,1000\n")
-    expect run_command("preview Bob --samples people.csv").stdout.split_text("\n\n").get(1) == """
-      Taxpayer  Tax         Income  Period                Before  After  Change
-      Slip      allowance  1000.00  no such set of bands
-      """
-  })
-}
-
-test "nothing is published if the samples can't be read" {
-  with_registry(() => {
-    write("Ann", 0, first_budget)
-    write_file("people.csv", each("name,income\nLow,1", "name,tax,income\nLow,income_tax,-1"))
-    result = run_command("publish Ann --samples people.csv")
-    expect result.exit_code == 2 and result.stderr.starts_with("taxtable: people.csv: ")
-    expect Peers.revisions.is_empty()
-  })
-}
-
-// ## Other people's text
-
-test "a colleague's name can't control the terminal" {
-  with_registry(() => {
-    write_file("odd", amendment_text("Eve\u{1b}[2J", 0, first_budget))
-    expect run_command("expand odd").stdout.starts_with("author: Eve\u{fffd}[2J\n")
-    expect run_command("publish odd").exit_code == 0
-    expect run_command("history").stdout.starts_with("Revision 1, by Eve\u{fffd}[2J: Budget\n")
-
-    expect publish_lines("Bob", 0, first_budget).stderr
-      .contains("changed by Eve\u{fffd}[2J, in revision 1\n")
-  })
-}
-
-test "only expand prints a tab, and it prints no other control character" {
-  with_registry(() => {
-    write_file("odd", amendment_text("Eve\t\t\u{1b}\t\rLee", 0, first_budget))
-    expect run_command("expand odd").stdout.starts_with("author: Eve\t\t\u{fffd}\t\u{fffd}Lee\n")
-    expect run_command("publish odd").exit_code == 0
-    expect run_command("history").stdout.starts_with("Revision 1, by Eve{"\u{fffd}".repeat(5)}Lee:")
   })
 }

@@ -25,6 +25,12 @@ pub const demo_opening: [u8] = embed "../../demo/opening.txt"
 pub const raise_allowance = "allowance from 2027-01-01 = 11000"
 pub const winter_rise = "allowance from 2026-10-01 to 2027-04-05 = 13000"
 
+pub const three_revisions: [Str] = [
+  "rate from 2026-01-01 = 20%\nhalf from 2026-01-01 = rate / 2",
+  "rate from 2027-01-01 = 22%",
+  "rate from 2026-07-01 to 2026-12-31 = 21%",
+]
+
 // Writes an amendment to a file that has its author's name.
 pub fn write(author: Str, base: Int, changes: Str) {
   write_file(author, amendment_text(author, base, changes))
