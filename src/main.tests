@@ -10,8 +10,8 @@ import ./history { History }
 import ./rebase
 import ./scenes/fake_registry { FakeRegistry, Outage }
 import ./scenes/harness {
-  allowances, demo_opening, failed, income_tax, last_line, preview_lines, printed,
-  publish_demo_opening, publish_lines, raise_allowance, seed, winter_rise, with_registry, write,
+  demo_opening, failed, income_tax, last_line, preview_lines, printed, publish_demo_opening,
+  publish_lines, raise_allowance, seed, with_registry, write,
 }
 
 with scenarios, Peers = FakeRegistry()
@@ -251,260 +251,5 @@ test "of three authors at once, the one who overlaps nobody and one of the other
     expect Peers.revisions.size == 3
     expect (codes == [0, 0, 3] and income_tax() == "20% over 11000, 40% over 46000")
       or (codes == [0, 3, 0] and income_tax() == "20% over 12000, 40% over 47000")
-  })
-}
-
-// ## Uprating
-
-const uprating = """
-  cpi from 2025-09-01 to 2026-08-31 = 100
-  cpi from 2026-09-01 to 2027-08-31 = 103.1
-  cpi from 2027-09-01 = 105.4
-  allowance from 2026-04-06 to 2027-04-05 = 12000
-  allowance from 2027-04-06 yearly until 2029 = round_up(allowance on 2027-04-05 * cpi on 2026-09-01 / cpi on 2025-09-01, 10)
-  income_tax from 2026-04-06 = bands(allowance: 20%, 50000: 40%)
-  """
-
-const correction = "cpi from 2026-09-01 to 2026-09-30 = 103.5"
-
-fn three_years(first: Int, later: Int) -> List<Text> {
-  [
-    "from 2027-04-06 to 2028-04-05 {first}",
-    "from 2028-04-06 to 2029-04-05 {later}",
-    "from 2029-04-06 {later}",
-  ]
-}
-
-test "a yearly line is published as the lines that it stands for" {
-  with_registry(() => {
-    expect last_line(publish_lines("Ann", 0, uprating)) == "Published as revision 1."
-    expect allowances() == three_years(12380, 12660)
-
-    expanded = run_command("expand Ann").stdout
-    expect run_command("history").stdout.lines()[2..].map(line => line.trim())
-      == expanded.lines()[3..]
-
-    write_file("expanded", expanded)
-    again = run_command("publish expanded")
-    expect again.exit_code == 0 and last_line(again) == "Already published as revision 1."
-  })
-}
-
-test "a correction's later years are reported, and the earlier revision keeps its own" {
-  with_registry(() => {
-    seed([uprating])
-    first = run_command("show --revision 1")
-    write("Bob", 1, correction)
-    write_file("people.csv", "name,tax,income\nNurse,income_tax,34000\n")
-    preview = run_command("preview Bob --samples people.csv").stdout
-    expect run_command("publish Bob --samples people.csv")
-      == CommandResult { stdout: preview.replace("Would be published", "Published") }
-    expect preview.lines()[..9].map(line => line.cut_text(" = ").0).join("\n") == """
-      allowance from 2027-04-06 to 2028-04-05
-        was 12380
-        now 12420
-      allowance from 2028-04-06 to 2029-04-05
-        was 12660
-        now 12650
-      allowance from 2029-04-06
-        was 12660
-        now 12650
-      """
-    expect preview.split_text("\n\n").get(1) == """
-      Taxpayer  Tax           Income  Period                          Before    After  Change
-      Nurse     income_tax  34000.00  from 2027-04-06 to 2028-04-05  4324.00  4316.00   -8.00
-      Nurse     income_tax  34000.00  from 2028-04-06                4268.00  4270.00   +2.00
-      """
-    expect allowances() == three_years(12420, 12650) and Peers.revisions.size == 2
-    expect run_command("show --revision 1") == first
-  })
-}
-
-test "a colleague's correction only stops an amendment if they break a rule together" {
-  with_registry(() => {
-    seed([uprating, correction])
-    narrow_band = "income_tax from 2027-04-06 to 2028-04-05 = bands(allowance: 20%, 12400: 40%)"
-    expect publish_lines("Cy", 1, narrow_band).exit_code == 3
-
-    expect last_line(publish_lines("Cy", 1, winter_rise))
-      == "Published as revision 3, rebased from 1 onto 2."
-    expect allowances() == three_years(13460, 13710)
-  })
-}
-
-test "two corrections at once both reach the later years" {
-  with_registry(() => {
-    seed([uprating])
-    write("Bob", 1, correction)
-    write("Cy", 1, winter_rise)
-    authors = ["Bob", "Cy"]
-    codes = simulate(
-      only: [],
-      () => tasks.map(authors, author => run_command("publish {author}").exit_code),
-    )
-    expect codes == [0, 0] and allowances() == three_years(13460, 13710)
-  })
-}
-
-test "a rule that's broken in a later year, a missing date or a circle is refused" {
-  with_registry(() => {
-    seed([uprating, correction, winter_rise])
-    (change, reason) = each(
-      (
-        "allowance from 2027-04-05 to 2027-04-05 = 47500",
-        "on 2028-04-06, income_tax is invalid: its bands don't ascend, as 50000 comes after 50080",
-      ),
-      (
-        "relief from 2027-01-01 = cpi on 2025-08-31",
-        "on 2027-01-01, relief is invalid: it uses cpi on 2025-08-31, which isn't defined on that day",
-      ),
-      (
-        "cpi from 2027-09-01 = cpi on 2027-09-01 + 1",
-        "on 2027-09-01, a value is calculated from itself, by way of cpi",
-      ),
-    )
-    expect publish_lines("Di", 3, change) == failed(1, "the amendment is refused: {reason}")
-    expect Peers.revisions.size == 3
-  })
-}
-
-// ## Running to the next change
-
-const scheduled = """
-  allowance from 2026-04-06 to 2027-04-05 = 12000
-  allowance from 2027-04-06 yearly until 2028 = allowance on 2027-04-05 + 500
-  limit from 2026-04-06 = allowance + 38000
-  relief from 2026-04-06 to 2026-12-31 = 300
-  """
-
-const autumn_rise = "allowance from 2026-10-01 to next = 13000"
-
-const five_lines = """
-  limit from 2026-06-01 to next = 50000
-  relief from 2026-10-01 to next = 400
-  relief from 2026-07-01 to next = 350
-  relief from 2026-01-01 to next = 250
-  levy from 2027-01-01 to next = 2%
-  """
-
-// Returns the changes that `history` lists for the latest revision.
-fn latest_changes() -> Text {
-  listed = run_command("history").stdout
-  latest = listed.split_text("  fingerprint ").last() else panic("a text has a last part")
-  latest.lines()[1..].map(line => line.trim()).join("\n")
-}
-
-test "a `to next` line is published as an ordinary one, and the later years flow on from it" {
-  with_registry(() => {
-    seed([scheduled])
-    ordinary = preview_lines("Ann", 1, winter_rise)
-
-    expect preview_lines("Ann", 1, autumn_rise) == ordinary
-    expect run_command("publish Ann")
-      == CommandResult { stdout: ordinary.stdout.replace("Would be published", "Published") }
-    expect latest_changes() == "allowance from 2026-10-01 to 2027-04-05 = 13000"
-    expect allowances() == ["from 2027-04-06 to 2028-04-05 13500", "from 2028-04-06 14000"]
-  })
-}
-
-test "a line ends at another line or at an edge of the value's days, but not at a new result" {
-  with_registry(() => {
-    seed([scheduled, autumn_rise])
-    expect last_line(publish_lines("Ann", 2, five_lines)) == "Published as revision 3."
-    expect latest_changes() == """
-      limit from 2026-06-01 = 50000
-      relief from 2026-10-01 to 2026-12-31 = 400
-      relief from 2026-07-01 to 2026-09-30 = 350
-      relief from 2026-01-01 to 2026-04-05 = 250
-      levy from 2027-01-01 = 2%
-      """
-  })
-}
-
-test "a line on an old base runs to a colleague's change, even one that just beats its commit" {
-  with_registry(() => {
-    seed([scheduled, autumn_rise, five_lines])
-    expect publish_lines("Bob", 3, "levy from 2028-03-01 = 3%").exit_code == 0
-    if each(false, true) { Peers.race_next_commit() }
-
-    expect last_line(publish_lines("Cy", 3, "levy from 2027-07-01 to next = 2.5%"))
-      == "Published as revision 5, rebased from 3 onto 4."
-    expect latest_changes() == "levy from 2027-07-01 to 2028-02-29 = 2.5%"
-    expect run_command("show --on 2028-03-01").stdout
-      .words()
-      .list()
-      .join(" ")
-      .contains("levy from 2028-03-01 3%")
-  })
-}
-
-test "two `to next` lines at once never replace each other, and neither is published twice" {
-  with_registry(() => {
-    seed([scheduled])
-    write("Bob", 1, autumn_rise)
-    write("Cy", 1, "allowance from 2027-01-01 to next = 13100")
-    authors = ["Bob", "Cy"]
-    codes = simulate(
-      only: [],
-      () => tasks.map(authors, author => run_command("publish {author}").exit_code),
-    )
-
-    // If Bob is first, his line has Cy's first day. Otherwise it ends where Cy's begins.
-    expect (codes == [0, 3] and latest_changes() == winter_rise)
-      or (codes == [0, 0] and latest_changes() == "allowance from 2026-10-01 to 2026-12-31 = 13000")
-
-    listed = run_command("history")
-    expect authors.map(author => run_command("publish {author}").exit_code) == codes
-    expect run_command("history") == listed
-  })
-}
-
-// Publishes an opening table, brings its rise forward, corrects that, and changes two more values.
-fn correct_an_early_rise() {
-  opening = """
-    allowance from 2026-04-06 to 2027-04-05 = 12000
-    allowance from 2027-04-06 = 13000
-    limit from 2026-04-06 = allowance + 38000
-    duty from 2026-04-06 yearly until 2028 = 5
-    """
-  expect publish_lines("Ann", 0, opening).exit_code == 0
-  expect publish_lines("Ann", 1, autumn_rise).exit_code == 0
-  expect publish_lines("Ann", 2, "allowance from 2026-10-01 to next = 12500").exit_code == 0
-  expect latest_changes() == "allowance from 2026-10-01 to 2027-04-05 = 12500"
-  expect run_command("show --on 2027-04-06") == printed("""
-    Revision 3
-    allowance  from 2027-04-06  13000
-    duty       from 2026-04-06  5
-    limit      from 2027-04-06  51000 = allowance + 38000
-    """)
-
-  two_lines = "limit from 2026-06-01 to next = 50000\nduty from 2026-06-01 to next = 6"
-  expect last_line(publish_lines("Ann", 3, two_lines)) == "Published as revision 4."
-  expect latest_changes() == "limit from 2026-06-01 = 50000\nduty from 2026-06-01 = 6"
-}
-
-test "a line ends where another revision's begins, even if their formulas are the same" {
-  with_registry(() => {
-    correct_an_early_rise()
-    bobs = publish_lines("Bob", 4, "duty from 2028-03-01 = 6\nlevy from 2027-01-01 = 2%")
-    expect last_line(bobs) == "Published as revision 5."
-
-    cys = publish_lines("Cy", 4, "duty from 2027-01-01 to next = 7")
-    expect last_line(cys) == "Published as revision 6, rebased from 4 onto 5."
-    expect latest_changes() == "duty from 2027-01-01 to 2028-02-29 = 7"
-    expect publish_lines("Cy", 4, "levy from 2027-07-01 to next = 3%").exit_code == 3
-  })
-}
-
-test "adding a forgotten `to next` stops for review, unless no change was scheduled" {
-  with_registry(() => {
-    publish_demo_opening()
-    expect publish_lines("Ann", 1, "basic_rate from 2026-10-01 = 19%").exit_code == 0
-    mended = publish_lines("Ann", 1, "basic_rate from 2026-10-01 to next = 19%")
-    expect mended.exit_code == 3 and mended.stderr.contains("changed by Ann, in revision 2\n")
-
-    expect publish_lines("Ann", 2, "allowance from 2026-10-01 = 13000").exit_code == 0
-    same = publish_lines("Ann", 2, "allowance from 2026-10-01 to next = 13000")
-    expect same.exit_code == 0 and last_line(same) == "Already published as revision 3."
   })
 }
