@@ -1,18 +1,38 @@
 #!/usr/bin/env python3
-# Amends tables in which each value changes on dates of its own, as towns' rates do.
+# Times amendments to tables in which each value changes on dates of its own, as towns' rates do.
 import datetime
 import random
 from harness import cpu_seconds, registry, write_amendment
 
-random.seed(1)
 START = datetime.date(1995, 1, 1)
+STATE = [f"state from {START} = 4%"]
+NEW_STATE = [f"state from {START} = 5%"]
 
+
+# ## Timing
 
 def publish(changes, base):
     return cpu_seconds("publish", write_amendment("Ann", base, changes))
 
 
-def ten_rates(name, days=range(1, 11_000)):
+def publish_in_turn(*amendments):
+    """Returns the seconds that each took."""
+    return [publish(changes, base) for base, changes in enumerate(amendments)]
+
+
+def against_reading(seconds):
+    """Publishing should take time in proportion to the table that it leaves, as reading that does."""
+    # The extra second is for staging, which is a call for each value.
+    return max(seconds), 20 * cpu_seconds("show") + 1
+
+
+# ## Lines
+
+def first_days(count):
+    return [START + datetime.timedelta(at) for at in range(count)]
+
+
+def ten_rates(name, days):
     firsts = [0, *sorted(random.sample(days, 9))]
     periods = [f"from {START + datetime.timedelta(first)} to {START + datetime.timedelta(after - 1)}"
                for first, after in zip(firsts, firsts[1:])]
@@ -20,78 +40,121 @@ def ten_rates(name, days=range(1, 11_000)):
     return [f"{name} {period} = {random.randrange(1, 90_000) / 10_000}%" for period in periods]
 
 
-def towns(count, **options):
-    return [change for at in range(count) for change in ten_rates(f"town{at}", **options)]
+def towns(count, days=range(1, 11_000)):
+    return [change for at in range(count) for change in ten_rates(f"town{at}", days)]
 
 
-def mean(count):
-    return f"mean from {START} = ({' + '.join(f'town{at}' for at in range(count))}) / {count}"
+def daily_value(days):
+    return [f"daily from {day} to {day} = {day.day}" for day in days[:-1]] + [f"daily from {days[-1]} = 1"]
 
 
-state = [f"state from {START} = 4%"]
-new_state = [f"state from {START} = 5%"]
-totals = [f"total{at} from {START} = state + town{at}" for at in range(3000)]
-quarters = range(91, 11_000, 91)
-capped = [f"cap from {START} = min(daily, 0)"] + [f"fee{at} from {START} = cap + {at}" for at in range(3000)]
-days = [START + datetime.timedelta(count) for count in range(10_000)]
-daily = [f"daily from {day} to {day} = {day.day}" for day in days[:-1]] + [f"daily from {days[-1]} = 1"]
-restated = [f"cap from {day} to {day} = {count} * 0" for count, day in enumerate(days)]
-fees = [f"fee{at} from {START} to {days[-1]} = cap + {at}" for at in range(3000)]
-ring = [f"town{at} from 1994-01-01 to 1994-12-31 = town{at + 1}" for at in range(2999)]
-ring += ["town2999 from 1994-01-01 to 1994-12-31 = 1%", "town2999 from 1993-01-01 to 1993-12-31 = town0"]
-ring += ["town0 from 1993-01-01 to 1993-12-31 = 1%"]
-
-
-def uprated(name, source, last_year, first=datetime.date(2001, 1, 1)):
+def uprated(name, source, last_year, days_into_2001=0):
+    first = datetime.date(2001, 1, 1) + datetime.timedelta(days_into_2001)
     return [f"{name} from {START} to {first - datetime.timedelta(1)} = state",
             f"{name} from {first} yearly until {last_year} = {source} on 2000-12-31 + 1%"]
 
 
-own_day = [datetime.date(2001, 1, 1) + datetime.timedelta(at % 365) for at in range(3000)]
-neighbors = [change for at in range(3000) for change in uprated(f"town{at}", f"town{(at + 1) % 3000}", 2010, own_day[at])]
-chain = [f"link{at} from {START} = link{at + 1} on {START}" for at in range(3000)]
-chain += [f"link3000 from {START} = state"]
+# ## Shapes
+# Each starts with an empty registry, and returns the seconds that it took and the most that it may.
 
-# Each is a series of amendments.
-SHAPES = {
-    "many values that are unrelated": [towns(3000)],
-    "one value that many others use": [state, towns(3000), totals, new_state],
-    "one value that uses many others": [towns(1500, days=quarters), [mean(1500)], towns(1500, days=quarters)],
-    "a daily value that its many users never feel": [daily + capped],
-    "a value that's restated daily, and its many users": [restated, fees],
-    "many values that use each other on different days": [towns(3000) + ring],
-    "many values that are uprated from each other": [state + neighbors, new_state],
-    "two values that are uprated from each other for 7,000 years":
-        [state + uprated("a", "b", 9000) + uprated("b", "a", 9000), new_state],
-    "a long chain of values that are read on one date": [state + chain, new_state],
-    "many lines that run to the next, over one formula with many results":
-        [daily + [f"fee from {START} = daily"], [f"fee from {day} to next = {day.month}" for day in reversed(days)]],
-}
+def many_unrelated_values():
+    return against_reading(publish_in_turn(towns(3000)))
 
-# These are all on base 0, so each is searched for overlaps with those before it.
-REBASED = {
-    "yearly lines that are rebased over others":
-        [[f"duty{at} from {first}-01-01 to {first + 3999}-12-31 yearly until {first + 3999} = 1" for at in range(25)]
-         for first in (2000, 6000)],
-}
 
-# Publishing should take time in proportion to the table that it leaves, as reading that does.
+def one_value_that_many_use():
+    totals = [f"total{at} from {START} = state + town{at}" for at in range(3000)]
+    return against_reading(publish_in_turn(STATE, towns(3000), totals, NEW_STATE))
+
+
+def one_value_that_uses_many():
+    quarters = range(91, 11_000, 91)
+    mean = [f"mean from {START} = ({' + '.join(f'town{at}' for at in range(1500))}) / 1500"]
+    return against_reading(publish_in_turn(towns(1500, quarters), mean, towns(1500, quarters)))
+
+
+def daily_value_that_its_users_never_feel():
+    cap = [f"cap from {START} = min(daily, 0)"]
+    fees = [f"fee{at} from {START} = cap + {at}" for at in range(3000)]
+    return against_reading(publish_in_turn(daily_value(first_days(10_000)) + cap + fees))
+
+
+def value_restated_daily_with_many_users():
+    days = first_days(10_000)
+    restated = [f"cap from {day} to {day} = {count} * 0" for count, day in enumerate(days)]
+    fees = [f"fee{at} from {START} to {days[-1]} = cap + {at}" for at in range(3000)]
+    return against_reading(publish_in_turn(restated, fees))
+
+
+def values_that_use_each_other_on_different_days():
+    ring = [f"town{at} from 1994-01-01 to 1994-12-31 = town{at + 1}" for at in range(2999)]
+    ring += ["town2999 from 1994-01-01 to 1994-12-31 = 1%",
+             "town2999 from 1993-01-01 to 1993-12-31 = town0",
+             "town0 from 1993-01-01 to 1993-12-31 = 1%"]
+    return against_reading(publish_in_turn(towns(3000) + ring))
+
+
+def many_values_uprated_from_each_other():
+    neighbors = [change for at in range(3000)
+                 for change in uprated(f"town{at}", f"town{(at + 1) % 3000}", 2010, days_into_2001=at % 365)]
+    return against_reading(publish_in_turn(STATE + neighbors, NEW_STATE))
+
+
+def two_values_uprated_from_each_other_for_7000_years():
+    return against_reading(publish_in_turn(STATE + uprated("a", "b", 9000) + uprated("b", "a", 9000), NEW_STATE))
+
+
+def long_chain_read_on_one_date():
+    chain = [f"link{at} from {START} = link{at + 1} on {START}" for at in range(3000)]
+    chain += [f"link3000 from {START} = state"]
+    return against_reading(publish_in_turn(STATE + chain, NEW_STATE))
+
+
+def to_next_lines_over_one_formula_with_many_results():
+    days = first_days(10_000)
+    to_next = [f"fee from {day} to next = {day.month}" for day in reversed(days)]
+    return against_reading(publish_in_turn(daily_value(days) + [f"fee from {START} = daily"], to_next))
+
+
+def yearly_lines_rebased_over_others():
+    def duties(first, last):
+        return [f"duty{at} from {first}-01-01 to {last}-12-31 yearly until {last} = 1" for at in range(25)]
+
+    # Both are on base 0, so the second is searched for overlaps with the first.
+    return against_reading([publish(duties(2000, 5999), base=0), publish(duties(6000, 9999), base=0)])
+
+
+def correction_to_a_value_that_accrues_daily():
+    days = first_days(80_000)
+    accrued = [f"accrued from {START} to {START} = state"]
+    accrued += [f"accrued from {day} to {day} = accrued on {before} + 1" for before, day in zip(days, days[1:])]
+    first, correction = publish_in_turn(STATE + accrued, NEW_STATE)
+
+    # A correction replaces every later span, and reading lays those over again. So this is compared
+    # with the first publication, and not with reading.
+    return correction, 10 * first + 1
+
+
+SHAPES = [
+    many_unrelated_values,
+    one_value_that_many_use,
+    one_value_that_uses_many,
+    daily_value_that_its_users_never_feel,
+    value_restated_daily_with_many_users,
+    values_that_use_each_other_on_different_days,
+    many_values_uprated_from_each_other,
+    two_values_uprated_from_each_other_for_7000_years,
+    long_chain_read_on_one_date,
+    to_next_lines_over_one_formula_with_many_results,
+    yearly_lines_rebased_over_others,
+    correction_to_a_value_that_accrues_daily,
+]
+
+random.seed(1)
 too_slow = []
-for shape, amendments in (SHAPES | REBASED).items():
+for shape in SHAPES:
     registry.revisions.clear()
-    seconds = max(publish(changes, 0 if shape in REBASED else at) for at, changes in enumerate(amendments))
-    reading = cpu_seconds("show")
-    print(f"{seconds:6.2f} s to publish, and {reading:5.2f} s to read: {shape}")
-    if seconds > 20 * reading + 1:  # The extra second is for staging, which is a call for each value.
-        too_slow.append(shape)
+    seconds, limit = shape()
+    print(f"{seconds:6.2f} s, with a limit of {limit:6.2f} s: {shape.__name__}")
+    if seconds >= limit:
+        too_slow.append(shape.__name__)
 assert not too_slow, too_slow
-
-# A correction replaces every later span, and reading lays those over again. So this one is compared
-# with the first publication, and not with reading.
-registry.revisions.clear()
-days = [START + datetime.timedelta(count) for count in range(80_000)]
-accrued = [f"accrued from {START} to {START} = state"]
-accrued += [f"accrued from {day} to {day} = accrued on {before} + 1" for before, day in zip(days, days[1:])]
-first, corrected = publish(state + accrued, 0), publish(new_state, 1)
-print(f"{first:6.2f} s to publish, and {corrected:5.2f} s to correct: a value that accrues daily")
-assert corrected < 10 * first + 1
