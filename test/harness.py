@@ -1,12 +1,15 @@
 """Runs the built program, $PROGRAM, against the demo's registry on $PORT."""
+import contextlib
 import hashlib
 import json
+import math
 import os
 import pathlib
 import resource
 import subprocess
 import sys
 import threading
+import time
 
 DEMO = pathlib.Path(__file__).resolve().parent.parent / "demo"
 sys.dont_write_bytecode = True
@@ -24,6 +27,16 @@ def run(*arguments, exit_code=0):
     result = subprocess.run([os.environ["PROGRAM"], *map(str, arguments)], capture_output=True, text=True)
     assert result.returncode == exit_code, (arguments, result.returncode, result.stderr)
     return result.stdout + result.stderr
+
+
+@contextlib.contextmanager
+def timed(job, limit_seconds=math.inf):
+    """Prints how long its block took by the clock, which has to be under the limit."""
+    start = time.monotonic()
+    yield
+    seconds = time.monotonic() - start
+    print(f"{seconds:5.1f} s to {job}")
+    assert seconds < limit_seconds, job
 
 
 def cpu_seconds(*arguments):

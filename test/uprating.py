@@ -2,8 +2,7 @@
 # Follows the README's uprating and its corrections, and then corrects the first of 5,000 years.
 import pathlib
 import re
-import time
-from harness import DEMO, registry, run, write_amendment
+from harness import DEMO, registry, run, timed, write_amendment
 
 
 def allowances():
@@ -28,7 +27,6 @@ assert allowances() == [13450, 13720, 13720]
 registry.revisions.clear()
 years = ["n from 2000-01-01 to 2000-12-31 = 0", "n from 2001-01-01 yearly until 7000 = n on 2000-12-31 + 1"]
 for base, (changes, last) in enumerate([(years, 5000), (["n from 2000-12-31 to 2000-12-31 = 7"], 5007)]):
-    start = time.monotonic()
-    run("publish", write_amendment("Ann", base, changes))
-    assert f"from 7000-01-01  {last} = n on 6999-12-31 + 1" in run("show", "--on", "7000-01-01")
-    assert time.monotonic() - start < 10
+    with timed(f"publish and show revision {base + 1}", limit_seconds=10):
+        run("publish", write_amendment("Ann", base, changes))
+        assert f"from 7000-01-01  {last} = n on 6999-12-31 + 1" in run("show", "--on", "7000-01-01")
