@@ -6,7 +6,6 @@
 import datetime
 import os
 import pathlib
-import subprocess
 import sys
 import tempfile
 
@@ -17,42 +16,39 @@ from harness import registry, run, write_amendment
 START = datetime.date(1997, 1, 1)
 
 
-def publish(changes):
-    """Returns whether it was published, and not refused for its size."""
+def publish(changes, is_too_large=False):
     file = write_amendment("Ann", len(registry.revisions), changes)
-    result = subprocess.run(
-        [os.environ["PROGRAM"], "publish", file], stdout=subprocess.DEVNULL, stderr=subprocess.PIPE, text=True)
-    assert result.returncode == 0 or (result.returncode == 1 and "the limit" in result.stderr), result
+    errors = run("publish", file, exit_code=1 if is_too_large else 0, keep_stdout=False)
+    assert ("the limit" in errors) == is_too_large, errors
     assert not registry.staged
-    return result.returncode == 0
 
 
-def publish_means(towns, rate, households, corrections):
-    """Returns how many of the mean and its corrections were published."""
+def check_mean(towns, rate, households, corrections, is_too_large):
+    """If the mean is too large then it's refused, and only the corrections are published."""
     registry.revisions.clear()
     opening = [f"{households}_{at} from {START} = 1000" for at in range(towns)]
     opening += [f"{rate}_{at} from {START} to next = 1%" for at in range(towns)]
     opening += [f"{rate}_{at} from {START + datetime.timedelta(1 + at + 1000 * step)} to next = {2 + step}%"
                 for at in range(towns) for step in range(10)]
-    assert publish(opening)
+    publish(opening)
     first = run("show")
 
     total = " + ".join(f"{rate}_{at} * {households}_{at}" for at in range(towns))
-    later = [f"mean_rate from {START} = ({total}) / 1000000"]
-    later += [f"{households}_{at} from {START} = 2000" for at in range(corrections)]
-    count = sum(publish([line]) for line in later)
+    publish([f"mean_rate from {START} = ({total}) / 1000000"], is_too_large)
+    for at in range(corrections):
+        publish([f"{households}_{at} from {START} = 2000"])
 
-    assert f"Revision {count + 1}, by Ann" in run("history")
+    latest = (1 if is_too_large else 2) + corrections
+    assert f"Revision {latest}, by Ann" in run("history")
     assert run("show", "--revision", 1) == first
-    assert publish(["levy from 2027-01-01 = 2%"])
-    return count
+    publish(["levy from 2027-01-01 = 2%"])
 
 
 with tempfile.TemporaryDirectory() as folder:
     os.chdir(folder)
-    assert publish_means(1000, "property_rate", "households", corrections=2) == 2
-    assert publish_means(1000, "residential_property_tax_rate_in_the_municipality",
-                         "number_of_liable_households_in_the_municipality", corrections=2) == 2
+    check_mean(1000, "property_rate", "households", corrections=2, is_too_large=True)
+    check_mean(1000, "residential_property_tax_rate_in_the_municipality",
+               "number_of_liable_households_in_the_municipality", corrections=2, is_too_large=True)
 
-    # Each of these is just under the limit, and together they're more than a page may hold.
-    assert publish_means(840, "property_rate", "households", corrections=8) == 9
+    # Each of these nine is just under the limit, and together they're more than a page may hold.
+    check_mean(840, "property_rate", "households", corrections=8, is_too_large=False)

@@ -22,11 +22,12 @@ os.environ["REGISTRY_URL"] = f"http://127.0.0.1:{registry.server_port}"
 os.environ["REGISTRY_TOKEN"] = registry.token
 
 
-def run(*arguments, exit_code=0):
-    """Returns all that the program printed."""
-    result = subprocess.run([os.environ["PROGRAM"], *map(str, arguments)], capture_output=True, text=True)
+def run(*arguments, exit_code=0, keep_stdout=True):
+    """Returns all that the program printed, or just its errors if its output is too large to keep."""
+    result = subprocess.run([os.environ["PROGRAM"], *map(str, arguments)], text=True, stderr=subprocess.PIPE,
+                            stdout=subprocess.PIPE if keep_stdout else subprocess.DEVNULL)
     assert result.returncode == exit_code, (arguments, result.returncode, result.stderr)
-    return result.stdout + result.stderr
+    return (result.stdout or "") + result.stderr
 
 
 @contextlib.contextmanager
