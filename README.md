@@ -1,5 +1,7 @@
 # taxtable
-A command that publishes dated changes to tax rates and thresholds. It splices an amendment, which may be backdated, into each value's timeline, and recomputes the values that are calculated from it. It stages the pieces on an HTTP registry and commits them together. If a colleague has published meanwhile, it rebases, or stops for review where the changes overlap.
+taxtable is a command for the people who maintain a table of tax rates and thresholds. Each value in the table holds for a span of dates, and some are calculated from others.
+
+You write your changes in a file, called an amendment, which may be backdated. taxtable recalculates all that depends on them, shows you the effect, and publishes it to an HTTP registry as one numbered revision. If a colleague has published meanwhile, your amendment is rebased, which means that it's applied on top of theirs. If you both changed a value on the same day, it stops for review instead.
 
 ## Try it
 Build it, and start the demo's registry, which keeps everything in memory. [REGISTRY.md](REGISTRY.md) has the protocol that a real one needs.
@@ -8,23 +10,38 @@ Build it, and start the demo's registry, which keeps everything in memory. [REGI
     python3 demo/registry.py 8765 demo &
     export REGISTRY_URL=http://127.0.0.1:8765 REGISTRY_TOKEN=demo
 
-Then:
+Publish an opening table, and preview a backdated rise in its allowance:
 
     tmp/taxtable publish demo/opening.txt
     tmp/taxtable preview demo/backdated.txt --samples demo/taxpayers.csv
+
+The preview shows each span as it was and as it becomes, and then each sample taxpayer's tax for each period that changes:
+
+    allowance from 2026-10-01
+      was 12000
+      now 12500 = round_up(12000 * 103.5%, 100)
+    higher_threshold from 2026-10-01
+      was 50000 = allowance + band_width
+      now 50500 = allowance + band_width
+    …
+
+    Taxpayer  Tax            Income  Period                           Before     After   Change
+    Nurse     income_tax   34000.00  from 2026-10-01 to 2027-04-05   4400.00   4300.00  -100.00
+    Nurse     income_tax   34000.00  from 2027-04-06                 4620.00   4515.00  -105.00
+    Surgeon   income_tax  110000.00  from 2026-10-01 to 2027-04-05  31600.00  31400.00  -200.00
+    Surgeon   income_tax  110000.00  from 2027-04-06                31980.00  31780.00  -200.00
+
+    Would be published as revision 2.
+
+The samples are optional, and `publish` takes them too. They're a CSV file with the columns `name`, `tax` (which names a set of bands) and `income`.
+
+Now publish the rise, and then two amendments whose authors hadn't seen it. The last two commands read back what was published.
+
     tmp/taxtable publish demo/backdated.txt
     tmp/taxtable publish demo/other-value.txt    # is rebased
     tmp/taxtable publish demo/overlapping.txt    # stops for review
     tmp/taxtable show --revision 1 --on 2027-01-01
     tmp/taxtable history
-
-`preview` and `publish` print each cut span as it was and as it becomes. With `--samples`, they add each taxpayer's tax for each period that changes:
-
-    Taxpayer  Tax            Income  Period                           Before     After   Change
-    Nurse     income_tax   34000.00  from 2026-10-01 to 2027-04-05   4400.00   4300.00  -100.00
-    Nurse     income_tax   34000.00  from 2027-04-06                 4620.00   4515.00  -105.00
-
-The samples are a CSV file with the columns `name`, `tax` (which names a set of bands) and `income`.
 
 ## An amendment
     author: Ann Lee
@@ -102,9 +119,9 @@ After `tmp/taxtable publish demo/to-next.txt`, the uprating carries on from 1300
 - `expand` prints a right-to-left mark as `�`, and publishing the expanded file keeps that.
 
 ### Size
-A revision may be at most 256 MiB (268,435,456 bytes), counting its amendment and its pieces as JSON. `preview` and `publish` refuse a larger one, and stage nothing. Each piece repeats its formula, so a long formula whose result changes on thousands of dates can reach that. Publish it a few years at a time. A larger revision that's already published is still read, up to the 2 GiB that a page may have.
+A revision may be at most 256 MiB (268,435,456 bytes), counting its amendment and the spans that it changes as JSON. `preview` and `publish` refuse a larger one, and upload nothing. Each span repeats its formula, so a long formula whose result changes on thousands of dates can reach that. Publish it a few years at a time. A larger revision that's already published is still read, if it fits on a page.
 
-Each page has 30 s to arrive, so reading a revision at the limit takes a link of about 80 Mbit/s, unless the registry compresses it.
+The registry sends its revisions in pages of up to 2 GiB. Each page has 30 s to arrive, so reading a revision at the limit takes a link of about 80 Mbit/s, unless the registry compresses it.
 
 ## Exit codes
 | Code | Meaning |
@@ -117,55 +134,35 @@ Each page has 30 s to arrive, so reading a revision at the limit takes a link of
 | 5 | The commit may have been made. Run the same command again, with the file unchanged |
 | 101 | A bug in this program, or lost output. If the check before a commit found the bug, nothing was published, and a `--dev` build names the value and the days |
 
-## What's proved, and what isn't
+## What you can rely on
 ### Proved
-**Tables and bands**
-- In every table that the program builds or reads, each value has exactly one definition on each day from its first to its last. Gaps are ruled out by a check on every call, and a gap that's reported is a real one.
-- Splicing pieces into a table gives each piece's days its entry, with a later piece over an earlier one, and leaves every other day alone.
-- Every set of bands that's calculated or read is in ascending order, by a check each time that one is made. That check accepts all bands that ascend and are in range.
+**The table stays sound.** Each value has exactly one definition on each day from its first to its last, and every set of bands ascends. Both rules are checked whenever a table or a set of bands is built or read. A gap that's reported is a real one, and bands that ascend and are in range are always accepted.
 
-**What becomes of an amendment**
+**An amendment does just what it says.** Its new table is checked before it's previewed or published, by src/audit.stet. It only passes if:
+- each of your formulas is in force on all of its days, and no other definition has changed;
+- a result has only changed where you defined it, or where a result that it reads has changed, and nothing has before your first day;
+- each of those results is what its formula comes to in the new table. So a table with no result out of date never gets one, in any year.
 
-These go by the revisions that were read from the registry. Fetching all of them is only tested. An amendment's base is taken on trust, as is each revision's list of its changes, and that it comes after its base. A base is only a number, so the registry is trusted never to lose a revision.
-- What's committed is the lines that were read from the file, with pieces that have passed the check below against the latest table.
-- A committed `to next` line ends just the day before the next change in the latest table, or has no end if there's none. So it only replaces days that were last defined by the same revision, and with the same formula, as its first day.
-- An amendment is never committed if a revision already has it with the same ends, or if it overlaps a revision after its base.
-- It only "changes nothing" if it overlaps nothing, and the latest table already has each of its formulas on all of their days.
-- If its base exists and the registry isn't damaged:
-  - It's "already published" exactly when a revision has it, with the ends from the table that this revision went onto. Finding the ends in that older table is only tested.
-  - Otherwise, it stops for an overlap exactly when there is one.
-  - If there's none, it goes ahead whenever its pieces can be worked out, leave no gap, pass the check below and are within the limit on size. When that's so is only tested.
+**Nobody's change is overwritten unseen.** An amendment is never published if it overlaps a revision after its base. A `to next` line ends just before the next change in the latest table, so it only replaces days with the same formula and revision as its first.
 
-**Publishing**
-- A commit is only sent after each of that revision's parts has been staged. The parts, joined in order, are its pieces, and the commit has its fingerprint, its amendment and the number of parts. The calls' addresses are only tested.
-- No revision over the limit on size is staged. Measuring a revision, and reading back one at the limit, are only tested.
-- `preview` never stages or commits, and `expand` never uses the network.
-- `publish` only reports a new revision if its commit was answered with 201, or it was read back.
-- It only concludes that it published nothing if each commit that it tried was never sent, lost its number to another revision, or was turned away and then wasn't among the revisions. So if those can't be read, a refusal is never enough. That a commit which was turned away can't still land later is taken on trust.
+**You get the right outcome.** If an amendment's base exists and the registry isn't damaged, it's "already published" exactly when a revision has it, so it isn't published twice. Otherwise, it stops for an overlap exactly when there is one. If there's none, it goes ahead whenever it can be calculated, leaves no gap, passes the check and isn't too large. It only "changes nothing" if the latest table already has each of its formulas on all of their days.
 
-**Reading back**
-- A revision from the registry is accepted exactly when it has the next number and matches its fingerprint. Accepting it leaves the earlier ones as they were. That a fingerprint covers the revision's contents and all the revisions before it, as REGISTRY.md says, is only tested.
-- The table at a revision is the pieces up to there, each laid over those before it. If it could be read once, it's the same whatever is added later. Decoding the registry's JSON is only tested.
+**`publish` says what happened.** It uploads the whole of a revision before it asks the registry to commit it, and never uploads one that's over the limit on size. It only reports a new revision if the registry confirmed it, or it was read back. It only concludes that it published nothing if each commit was never sent, lost its number to another revision, or was turned away and then wasn't among the revisions. `preview` never writes to the registry, and `expand` never uses the network.
 
-**Numbers**
-- A sample's tax is each band's rate on the income inside it, to the nearest cent, and is never below 0 or above the income. Its tax before and after is right for every day of each period that's compared, and no day on which its bands get a piece is left out. That the report compares with the table just before the revision is only tested.
-- Adding, subtracting, multiplying, dividing and comparing two numbers are exact, and a result is rounded to six places with ties going away from 0. Which of those a formula calls for, and the `round` functions, are only tested.
+**Old tables read back unchanged.** The table at a revision is just what was published up to there, with later changes over earlier ones. If it could be read once, it's the same whatever is added later. A revision is accepted exactly when it has the next number and matches its fingerprint, which is a hash of it and all those before it.
 
-### Checked at run time
-Working out an amendment's pieces isn't proved. Instead, the table that they come to is checked before anything is staged or previewed, by src/audit.stet. It's proved that a table only passes if:
-- each change's formula is in force on all of its days, and no other definition has changed;
-- a result has only changed where a change defines it, or where a result that it reads has changed, and nothing has before the amendment's first day;
-- each result that's new, or reads one that changed, is what its formula comes to from that same table, earlier dates included. So a table with no result out of date never gets one, in any year.
+**The arithmetic is exact.** That covers adding, subtracting, multiplying, dividing and comparing two numbers, and rounding a result to six places, with ties going away from 0. A sample's tax is each band's rate on the income inside it, to the nearest cent, and is never below 0 or above the income. It's right for every day of each period that's compared, and no day on which its bands change is left out.
 
-The check uses the program's own reading and calculation of a formula. That it never stops a good amendment is only tested.
-
-Each revision that's read is checked against its fingerprint. To notice a registry that has dropped its latest revisions or rewritten their fingerprints too, keep the last fingerprint that `history` printed.
+### Taken on trust
+- An amendment's base is really the revision that its author saw.
+- Only this program publishes. So each revision's results and its list of changes are right, and it comes after its base.
+- The registry keeps to [its protocol](REGISTRY.md), and a commit that it turned away can't still land later.
+- The registry never loses a revision, since a base is only a number. To notice one that has dropped its latest revisions, or rewritten them and their fingerprints too, keep the last fingerprint that `history` printed.
 
 ### Only tested
-- That an amendment is accepted or refused as it should be, circles included, and that its pieces don't overlap or repeat what's there. Long histories on old bases are compared with a slow model, in src/model.tests.
-- What a formula comes to, which test/formulas.py compares with Python's fractions.
-- Reading the files, what's printed and the exit codes. That includes writing out yearly lines, refusing a day that's defined twice or a yearly `to next`, refusing a date that's after its line's first day, and a review's list of what the new base passes over.
-- That publishing takes time in proportion to the table, which test/many_dates.py tries on twelve shapes of table.
-- That `show` and `publish` take time in proportion to the history, however many revisions it's in. test/long_history.py compares up to 50,000 of them, in five orders, with one.
-- That large revisions are read back. test/sizes.py tries one at the limit, and slow/large_revisions.py, which is run by hand, tries more than a page may hold.
-- That a publication happens once and whole, with lost replies, damaged parts, kills and authors racing. That also relies on the registry keeping to its protocol.
+- **Recalculating** is compared with a slow model, in src/model.tests. That tests which amendments are refused, circles included, that the check never stops a good one, and that the spans in a revision don't overlap or repeat what's there.
+- **What a formula comes to,** including the `round` functions, is compared with Python's fractions by test/formulas.py. The check before publishing can't do that, since it uses the program's own reading and calculation of a formula.
+- **Reading files, what's printed and the exit codes** are tested by examples. That includes writing out yearly lines, refusing a mistaken line, a review's list of what a new base passes over, and that a report compares with the table just before its revision.
+- **Calls to the registry** are tested against fake ones. That includes their addresses, fetching and decoding every revision, what a fingerprint covers, and that a publication happens once and whole despite lost replies, damaged uploads, kills and authors racing.
+- **Large revisions** are measured and read back by test/sizes.py, which tries one at the limit. slow/large_revisions.py, which is run by hand, tries more than a page may hold.
+- **Speed** is timed by two scripts. test/many_dates.py checks that publishing takes time in proportion to the table, on twelve shapes of table. test/long_history.py checks that `show` and `publish` take time in proportion to the history, even if it's in 50,000 revisions.
