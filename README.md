@@ -136,12 +136,14 @@ The registry sends its revisions in pages of up to 2 GiB. Each page has 30 s to 
 
 ## What you can rely on
 ### Proved
+These hold for every amendment and every history, as the program has read them. Reading your file and fetching the revisions are only tested.
+
 **The table stays sound.** Each value has exactly one definition on each day from its first to its last, and every set of bands ascends. Both rules are checked whenever a table or a set of bands is built or read. A gap that's reported is a real one, and bands that ascend and are in range are always accepted.
 
 **An amendment does just what it says.** Its new table is checked before it's previewed or published, by src/audit.stet. It only passes if:
 - each of your formulas is in force on all of its days, and no other definition has changed;
 - a result has only changed where you defined it, or where a result that it reads has changed, and nothing has before your first day;
-- each of those results is what its formula comes to in the new table. So a table with no result out of date never gets one, in any year.
+- each result that's new, or reads one that changed, is what its formula comes to in the new table. So a table with no result out of date never gets one, in any year.
 
 **Nobody's change is overwritten unseen.** An amendment is never published if it overlaps a revision after its base. A `to next` line ends just before the next change in the latest table, so it only replaces days with the same formula and revision as its first.
 
@@ -149,9 +151,9 @@ The registry sends its revisions in pages of up to 2 GiB. Each page has 30 s to 
 
 **`publish` says what happened.** It uploads the whole of a revision before it asks the registry to commit it, and never uploads one that's over the limit on size. It only reports a new revision if the registry confirmed it, or it was read back. It only concludes that it published nothing if each commit was never sent, lost its number to another revision, or was turned away and then wasn't among the revisions. `preview` never writes to the registry, and `expand` never uses the network.
 
-**Old tables read back unchanged.** The table at a revision is just what was published up to there, with later changes over earlier ones. If it could be read once, it's the same whatever is added later. A revision is accepted exactly when it has the next number and matches its fingerprint, which is a hash of it and all those before it.
+**Old tables read back unchanged.** The table at a revision is just what was published up to there, with later changes over earlier ones. If it could be read once, it's the same whatever is added later. A revision is accepted exactly when it has the next number and matches its fingerprint. That's a hash of it and all those before it, though what the hash covers is only tested.
 
-**The arithmetic is exact.** That covers adding, subtracting, multiplying, dividing and comparing two numbers, and rounding a result to six places, with ties going away from 0. A sample's tax is each band's rate on the income inside it, to the nearest cent, and is never below 0 or above the income. It's right for every day of each period that's compared, and no day on which its bands change is left out.
+**The arithmetic is exact.** That covers adding, subtracting, multiplying, dividing and comparing two numbers, and rounding a result to six places, with ties going away from 0. Which of those a formula calls for is only tested. A sample's tax is each band's rate on the income inside it, to the nearest cent, and is never below 0 or above the income. It's right for every day of each period that's compared, and no day on which its bands change is left out.
 
 ### Taken on trust
 - An amendment's base is really the revision that its author saw.
@@ -163,6 +165,6 @@ The registry sends its revisions in pages of up to 2 GiB. Each page has 30 s to 
 - **Recalculating** is compared with a slow model, in src/model.tests. That tests which amendments are refused, circles included, that the check never stops a good one, and that the spans in a revision don't overlap or repeat what's there.
 - **What a formula comes to,** including the `round` functions, is compared with Python's fractions by test/formulas.py. The check before publishing can't do that, since it uses the program's own reading and calculation of a formula.
 - **Reading files, what's printed and the exit codes** are tested by examples. That includes writing out yearly lines, refusing a mistaken line, a review's list of what a new base passes over, and that a report compares with the table just before its revision.
-- **Calls to the registry** are tested against fake ones. That includes their addresses, fetching and decoding every revision, what a fingerprint covers, and that a publication happens once and whole despite lost replies, damaged uploads, kills and authors racing.
+- **Calls to the registry** are tested against fake ones. That includes their addresses, fetching and decoding every revision, and that a publication happens once and whole despite lost replies, damaged uploads, kills and authors racing.
 - **Large revisions** are measured and read back by test/sizes.py, which tries one at the limit. slow/large_revisions.py, which is run by hand, tries more than a page may hold.
 - **Speed** is timed by two scripts. test/many_dates.py checks that publishing takes time in proportion to the table, on twelve shapes of table. test/long_history.py checks that `show` and `publish` take time in proportion to the history, even if it's in 50,000 revisions.
